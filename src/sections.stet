@@ -66,6 +66,49 @@ pub fn Section.sample_of(self, beat: BeatNumber) -> Sample {
   interpolate(@pattern, @anchors[next - 1], @anchors[next], beat)
 }
 
+// The first beat that's on a sample or after it, or else the last beat.
+pub fn Section.first_from(self, sample: Int) -> BeatNumber {
+  claim @has(result)
+  claim result == @first().beat or @position(result - 1) < sample
+  claim result == @last().beat or sample <= @position(result)
+
+  proof anchors_rise(self, 0, @anchors.size - 1)
+  var low = @first().beat, high = @last().beat
+  while low < high {
+    invariant @first().beat <= low <= high <= @last().beat
+    invariant low == @first().beat or @position(low - 1) < sample
+    invariant high == @last().beat or sample <= @position(high)
+
+    middle = (low + high) / 2
+    if @sample_of(middle) < sample { low = middle + 1 } else { high = middle }
+  }
+
+  low
+}
+
+// The beat that's nearest to a sample. Of two that are as near, it's the earlier.
+pub fn Section.nearest(self, sample: Sample) -> BeatNumber {
+  claim @has(result)
+  claim every beat in @first().beat..=@last().beat {
+    (@position(result) - sample).abs() <= (@position(beat) - sample).abs()
+  }
+
+  after = @first_from(sample)
+  prove every beat in after..=@last().beat { @position(after) <= @position(beat) } by {
+    beats_rise(self, after, beat)
+  }
+
+  if after == @first().beat { return after }
+
+  before = after - 1
+  prove every beat in @first().beat..=before { @position(beat) <= @position(before) } by {
+    beats_rise(self, beat, before)
+  }
+
+  proof beats_rise(self, before, after)
+  if sample - @sample_of(before) <= @sample_of(after) - sample { before } else { after }
+}
+
 // What `sample_of` means, by a plain search from the first anchor.
 pub spec fn Section.position(self, beat: Int) -> Int { position_from(self, 0, beat) }
 

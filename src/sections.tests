@@ -33,3 +33,9 @@ test "the longest section doesn't overflow" {
   section = section_of(karsilama, [(0, 0), (1 << 46, end)]) else panic("it has room")
   expect section.sample_of((1 << 46) - 1) == end - 6
 }
+
+test "the nearest beat is the earlier of a tie, and is never outside the section" {
+  section = section_of(karsilama, [(0, 100), (4, 1000)]) else panic("it has room")
+  samples: List<Sample> = [0, 200, 201, 850, 851, 5000]
+  expect samples.map(sample => section.nearest(sample)) == [0, 0, 1, 3, 4, 4]
+}

@@ -1,0 +1,111 @@
+// All the beats of a track. A medley has a section for each of its dances.
+import ./patterns { BeatNumber }
+import ./sections { Sample, Section }
+
+// One of a grid's beats. It means nothing in another grid.
+pub data Beat { section: Size, number: BeatNumber }
+
+pub type Grid { pub readonly sections: List<Section> }
+  claim @sections.size >= 1
+  claim every i in 1..@sections.size { follows(@sections[i - 1], @sections[i]) }
+
+fn follows(earlier: Section, later: Section) -> Bool {
+  earlier.last().sample < later.first().sample
+}
+
+// Returns none if there are no sections, or they overlap.
+pub fn Grid.of(take parts: List<Section>) -> Grid? {
+  if parts.is_empty() { return none }
+  for i in 1..parts.size {
+    if not follows(parts[i - 1], parts[i]) { return none }
+  }
+
+  Grid { sections: parts }
+}
+
+pub fn Grid.last_sample(self) -> Sample { @sections[@sections.size - 1].last().sample }
+
+pub fn Grid.has(self, beat: Beat) -> Bool {
+  beat.section < @sections.size and @sections[beat.section].has(beat.number)
+}
+
+pub fn Beat.is_before(self, other: Beat) -> Bool {
+  @section < other.section or (@section == other.section and @number < other.number)
+}
+
+pub fn Grid.sample_of(self, beat: Beat) -> Sample {
+  require @has(beat)
+  claim result == @position(beat)
+
+  @sections[beat.section].sample_of(beat.number)
+}
+
+pub spec fn Grid.position(self, beat: Beat) -> Int {
+  if @has(beat) { @sections[beat.section].position(beat.number) } else { 0 }
+}
+
+// Whether this is one of the grid's beats, and no other is nearer to the sample.
+pub spec fn Grid.is_nearest(self, beat: Beat, sample: Int) -> Bool {
+  @has(beat) and every other: Beat {
+    if @has(other) {
+      (@position(beat) - sample).abs() <= (@position(other) - sample).abs()
+    }
+  }
+}
+
+// Of two beats that are as near, this returns the earlier.
+pub fn Grid.nearest(self, sample: Sample) -> Beat {
+  claim @is_nearest(result, sample)
+
+  var best = Beat { section: 0, number: @sections[0].nearest(sample) }
+  for index in 1..@sections.size {
+    invariant @has(best) and every other: Beat {
+      if @has(other) and other.section < index {
+        (@position(best) - sample).abs() <= (@position(other) - sample).abs()
+      }
+    }
+
+    beat = Beat { section: index, number: @sections[index].nearest(sample) }
+    if (@sample_of(beat) - sample).abs() < (@sample_of(best) - sample).abs() { best = beat }
+  }
+
+  best
+}
+
+// Beats are on strictly increasing samples, from one section to the next too.
+pub proof fn beats_rise(grid: Grid, earlier: Beat, later: Beat) {
+  require grid.has(earlier), grid.has(later), earlier.is_before(later)
+  claim grid.position(earlier) < grid.position(later)
+
+  from = grid.sections[earlier.section]
+  to = grid.sections[later.section]
+  if earlier.section == later.section {
+    sections.beats_rise(from, earlier.number, later.number)
+  } else {
+    is_between_ends(from, earlier.number)
+    is_between_ends(to, later.number)
+    sections_rise(grid, earlier.section, later.section)
+  }
+}
+
+proof fn is_between_ends(section: Section, beat: Int) {
+  require section.has(beat)
+  claim section.first().sample <= section.position(beat) <= section.last().sample
+
+  sections.anchors_are_hit(section, 0)
+  sections.anchors_are_hit(section, section.anchors.size - 1)
+  sections.beats_rise(section, section.first().beat, beat)
+  sections.beats_rise(section, beat, section.last().beat)
+}
+
+proof fn sections_rise(grid: Grid, earlier: Int, later: Int) {
+  require 0 <= earlier < later < grid.sections.size
+  claim grid.sections[earlier].last().sample < grid.sections[later].first().sample
+
+  if earlier < later - 1 {
+    between = grid.sections[later - 1]
+    sections_rise(grid, earlier, later - 1)
+    sections.anchors_are_hit(between, 0)
+    is_between_ends(between, between.first().beat)
+  }
+}
