@@ -1,0 +1,84 @@
+// Counts a grid's beats in bars, as a musician does.
+import ./grids { Beat, Grid }
+import ./sections { Section }
+
+// A bar and a beat in it, written as 12.3. Both count from 1, and a pickup is in bar 0.
+pub data Address { bar: Size, beat: Size } where beat >= 1
+
+pub Address is Shown, FromText {
+  misfit = "must be a bar and a beat, as in 12.3"
+
+  fn text(self) -> Text { "{@bar}.{@beat}" }
+
+  fn read(text: Str) -> Address? {
+    (before, after) = text.cut('.')
+    bar = try Size.of(try before.parse_digits(10))
+    beat = try Size.of(try (try after).parse_digits(10))
+    if beat == 0 { none } else { Address { bar, beat } }
+  }
+}
+
+// How many bar lines there are from the section's first beat to this one.
+fn bar_within(section: Section, beat: Int) -> Int {
+  per_bar = section.pattern.beats_per_bar()
+  beat / per_bar - section.first().beat / per_bar
+}
+
+fn bar_count(section: Section) -> Int { bar_within(section, section.last().beat) + 1 }
+
+fn begins_on_bar_line(section: Section) -> Bool {
+  section.pattern.step_of(section.first().beat) == 0
+}
+
+fn ends_on_bar_line(section: Section) -> Bool {
+  section.pattern.step_of(section.last().beat) == section.pattern.beats_per_bar() - 1
+}
+
+// Each section begins a new bar, even if the one before it was cut short.
+fn first_bar(grid: Grid, section: Size) -> Int {
+  (if begins_on_bar_line(grid.sections[0]) { 1 } else { 0 })
+    + grid.sections[..section].sum(bar_count)
+}
+
+pub fn address_of(grid: Grid, beat: Beat) -> Address {
+  require grid.has(beat)
+
+  section = grid.sections[beat.section]
+  Address {
+    bar: first_bar(grid, beat.section) + bar_within(section, beat.number),
+    beat: section.pattern.step_of(beat.number) + 1,
+  }
+}
+
+pub fn find(grid: Grid, address: Address) -> Beat? {
+  claim if result is some(beat) { grid.has(beat) }
+
+  for index, section in grid.sections {
+    bar = address.bar - first_bar(grid, index)
+    per_bar = section.pattern.beats_per_bar()
+    if 0 <= bar < bar_count(section) and address.beat <= per_bar {
+      number = (section.first().beat / per_bar + bar) * per_bar + address.beat - 1
+      if section.has(number) { return Beat { section: index, number } }
+    }
+  }
+
+  none
+}
+
+// How many bars there are from one beat up to a later one, or none if they aren't whole. Within a
+// section, the count may start on any step. Across sections, it has to run from bar line to bar
+// line.
+pub fn whole_bars(grid: Grid, start: Beat, end: Beat) -> Int? {
+  require grid.has(start), grid.has(end), start.is_before(end)
+
+  from = address_of(grid, start)
+  to = address_of(grid, end)
+  if from.beat != to.beat { return none }
+  for index in start.section..end.section {
+    is_clean_change =
+      ends_on_bar_line(grid.sections[index]) and begins_on_bar_line(grid.sections[index + 1])
+    if from.beat != 1 or not is_clean_change { return none }
+  }
+
+  to.bar - from.bar
+}

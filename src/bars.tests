@@ -1,0 +1,52 @@
+import ./fixtures { grid, medley, section }
+
+fn find_in(track: Grid, address: Str) -> Beat? {
+  find(track, Address.read(address) else panic("not an address"))
+}
+
+fn bars_between(track: Grid, start: Str, end: Str) -> Int? {
+  whole_bars(
+    track,
+    find_in(track, start) else panic("no start"),
+    find_in(track, end) else panic("no end"),
+  )
+}
+
+test "what isn't an address is refused" {
+  expect Address.read(each("", "3", "3.", ".1", "3.0", "-1.1", "1.2.3")) is none
+}
+
+test "bars are numbered from the pickup, and on through a change of pattern" {
+  track = medley()
+  var addresses = List<Text>()
+  for index, part in track.sections {
+    for number in part.first().beat..=part.last().beat {
+      beat = Beat { section: index, number }
+      addresses.push("{address_of(track, beat)}")
+      expect find(track, address_of(track, beat)) == beat
+    }
+  }
+
+  expect addresses.join(" ") == "0.4 1.1 1.2 1.3 1.4 2.1 2.2 2.3 2.4 3.1 3.2 3.3 4.1 4.2 4.3 5.1"
+}
+
+test "a beat that the grid doesn't have isn't found" {
+  expect find_in(medley(), each("0.3", "1.5", "3.4", "5.2", "6.1", "72057594037927936.1")) is none
+}
+
+test "whole bars run from a step to the same step" {
+  expect bars_between(medley(), "1.1", "2.1") == 1
+  expect bars_between(medley(), "0.4", "2.4") == 2
+  expect bars_between(medley(), "1.1", "2.4") is none
+}
+
+test "across a change of pattern, whole bars run from bar line to bar line" {
+  expect bars_between(medley(), "2.1", "5.1") == 3
+  expect bars_between(medley(), "2.2", "3.2") is none
+
+  cut_short = grid([section("2+3", [(0, 0), (2, 500)]), section("2+2", [(0, 700), (2, 1100)])])
+  expect bars_between(cut_short, "1.1", "3.1") is none
+
+  begun_late = grid([section("2+3", [(0, 0), (1, 200)]), section("2+2", [(1, 500), (2, 700)])])
+  expect bars_between(begun_late, "1.1", "3.1") is none
+}
