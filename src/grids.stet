@@ -1,4 +1,5 @@
 // All the beats of a track. A medley has a section for each of its dances.
+import bytes { Bytes }
 import ./patterns { BeatNumber }
 import ./sections { Sample, Section }
 
@@ -8,6 +9,8 @@ pub data Beat { section: Size, number: BeatNumber }
 pub type Grid { pub readonly sections: List<Section> }
   claim @sections.size >= 1
   claim every i in 1..@sections.size { follows(@sections[i - 1], @sections[i]) }
+
+pub Grid is Bytes
 
 fn follows(earlier: Section, later: Section) -> Bool {
   earlier.last().sample < later.first().sample

@@ -7,6 +7,15 @@ pub type BeatNumber = Int where 0 <= it <= 1 << 50
 
 pub data Pattern { pulses: List<Pulses> } where pulses.size >= 1
 
+// A file holds the numbers, and not their text.
+pub Pattern is StandIn {
+  fn stand_in(self) -> List<Pulses> { copy @pulses }
+
+  fn from_stand_in(take pulses: List<Pulses>) -> Pattern? {
+    if pulses.is_empty() { none } else { Pattern { pulses } }
+  }
+}
+
 pub Pattern is Shown, FromText {
   misfit = "must be each beat's pulses, from 1 to 255, as in 2+2+2+3"
 

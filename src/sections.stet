@@ -1,5 +1,6 @@
 // A stretch of music in one bar pattern. Anchors pin some of its beats to samples, and the pulse is
 // steady from each anchor to the next.
+import bytes { Bytes }
 import ./patterns { BeatNumber, Pattern }
 
 // A position in the track. 48 bits last for decades at any sample rate in use.
@@ -11,6 +12,8 @@ pub data Anchor { beat: BeatNumber, sample: Sample }
 pub type Section { pub readonly pattern: Pattern, pub readonly anchors: List<Anchor> }
   claim @anchors.size >= 1
   claim every i in 1..@anchors.size { has_room(@pattern, @anchors[i - 1], @anchors[i]) }
+
+pub Section is Bytes
 
 // Whether each pulse between two anchors can have a sample of its own.
 pub fn has_room(pattern: Pattern, from: Anchor, to: Anchor) -> Bool {
