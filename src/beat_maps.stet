@@ -1,17 +1,53 @@
 // All that a file says about one track.
 import bytes { Bytes }
 import ./grids { Grid }
+import ./places { Place }
 import ./sections { Sample }
 import ./times { Rate }
 
-// `length` is the sample at which the track ends.
-pub type BeatMap { pub readonly rate: Rate, pub readonly length: Sample, pub readonly grid: Grid }
+pub type Name = Text where is_name(it), "can't be blank, or hold a control character"
+
+fn is_name(text: Str) -> Bool {
+  not text.is_blank() and not text.chars.any(char => char.is_unsafe_to_print())
+}
+
+pub type BeatMap {
+  pub readonly rate: Rate,
+  pub readonly length: Sample,  // the sample at which the track ends
+  pub readonly grid: Grid,
+  pub readonly places: Map<Name, Place>,  // the cues and loops
+}
   claim @grid.last_sample() <= @length
+  claim every _, place in @places { place.fits(@grid, @length) }
 
 pub BeatMap is Bytes { is_saved = true }
+
+pub table Refusal | message: Str {
+  name_taken      | "there's already a cue or a loop of that name"
+  unknown_name    | "there's no cue or loop of that name"
+  misplaced       | "it has to be inside the track, and a loop has to end after it starts"
+}
 
 pub fn BeatMap.new(rate: Rate, length: Sample, take grid: Grid) -> BeatMap {
   require grid.last_sample() <= length
 
-  BeatMap { rate, length, grid }
+  BeatMap { rate, length, grid, places: Map() }
+}
+
+pub fn BeatMap.add(edit self, name: Name, place: Place) {
+  claim fails == ((old @places).has(name) or not place.fits(@grid, @length))
+  claim if succeeds { @places.get(name) == place }
+  claim every other, was in old @places { @places.get(other) == was }
+
+  if @places.has(name) { fail Refusal.name_taken }
+  if not place.fits(@grid, @length) { fail Refusal.misplaced }
+  @places[name] = place
+}
+
+pub fn BeatMap.remove(edit self, name: Name) {
+  claim not @places.has(name)
+  claim every other, was in old @places { other == name or @places.get(other) == was }
+
+  if not @places.has(name) { fail Refusal.unknown_name }
+  @places.retain((other, _) => other != name)
 }

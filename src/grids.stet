@@ -75,6 +75,12 @@ pub fn Grid.nearest(self, sample: Sample) -> Beat {
   best
 }
 
+// The beat that's exactly on a sample, if there is one.
+pub fn Grid.beat_on(self, sample: Sample) -> Beat? {
+  beat = @nearest(sample)
+  if @sample_of(beat) == sample { beat } else { none }
+}
+
 // Beats are on strictly increasing samples, from one section to the next too.
 pub proof fn beats_rise(grid: Grid, earlier: Beat, later: Beat) {
   require grid.has(earlier), grid.has(later), earlier.is_before(later)

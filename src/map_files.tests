@@ -1,6 +1,15 @@
 import ./fixtures { medley }
+import ./grids { Beat }
 
-fn sample_map() -> BeatMap { BeatMap(1000, 3000, medley()) }
+fn sample_map() -> BeatMap {
+  var map = BeatMap(1000, 3000, medley())
+  first = Beat { section: 0, number: 4 }
+  map.add("a", :tied_cue(first))
+  map.add("b", :fixed_cue(10))
+  map.add("c", :tied_loop(first, Beat { section: 1, number: 0 }))
+  map.add("d", :fixed_loop(10, 20))
+  map
+}
 
 test "a map reads back" { expect decode(encode(sample_map())) == sample_map() }
 
@@ -39,6 +48,10 @@ test "a right checksum doesn't let in beats that are out of order, or past the e
           expect previous < section.sample_of(beat) <= map.length
           previous = section.sample_of(beat)
         }
+      }
+
+      for _, place in map.places {
+        expect place.samples(map.grid).all(sample => sample <= map.length)
       }
     }
   }
