@@ -1,5 +1,7 @@
 // These tests run the real main on a simulated machine.
-import server/scenarios { CommandResult, read_file_bytes, run_command, write_file }
+import server/scenarios {
+  CommandResult, check_all_or_nothing, check_concurrent, read_file_bytes, run_command, write_file,
+}
 
 // Starts with the map m: 8 seconds at 1,000 Hz, with a four-beat grid of 500 samples to the beat.
 fn with_map(scene: fn()) {
@@ -70,5 +72,62 @@ test "a file that can't be read is reported" with scenarios {
     expect_failure("show x", 2, "x: no such file or folder")
     write_file("m", "WDBF and then something else")
     expect_failure("beats m", 2, "m: it's damaged: its checksum is wrong")
+  })
+}
+
+test "cues and loops are added, listed in playing order, and removed" with scenarios {
+  with_map(() => {
+    succeed("cue m 'Gelin çıkışı' --beat 2.3")
+    succeed("cue m speech --at 1234")
+    succeed("cue m mistake --at 0")
+    succeed("loop m circle --beats 1.1 3.1")
+    succeed("loop m drum --at 4s 5.5")
+    succeed("remove m mistake")
+    expect output_of("show m").ends_with("""
+      kind  name          beat     sample     time               length
+      loop  circle        1.1-3.1  0-4000     0:00.000-0:04.000  2 bars
+      cue   speech        fixed    1234       0:01.234
+      cue   Gelin çıkışı  2.3      3000       0:03.000
+      loop  drum          fixed    4000-5500  0:04.000-0:05.500  not whole bars
+
+      """)
+  })
+}
+
+test "a cue or a loop that makes no sense is refused" with scenarios {
+  with_map(() => {
+    succeed("cue m a --at 0")
+    expect_failure("loop m a --at 0 1", 1, "there's already a cue or a loop of that name")
+    expect_failure("remove m b", 1, "there's no cue or loop of that name")
+    expect_failure("cue m b --beat 1.5", 1, "the grid has no beat 1.5")
+    expect_failure("cue x b --at 0", 2, "x: no such file or folder")
+
+    misplaced = "it has to be inside the track, and a loop has to end after it starts"
+    expect_failure("cue m b --at 8001", 1, misplaced)
+    expect_failure("loop m b --beats 2.1 1.1", 1, misplaced)
+
+    for arguments in ["cue m b", "cue m b --at 0 --beat 1.1", "loop m b", "cue m '' --at 0"] {
+      expect run_command(arguments).exit_code == 2
+    }
+  })
+}
+
+table Edit | arguments: Str {
+  add_cue  | "cue m b --beat 2.1"
+  add_loop | "loop m b --beats 1.1 2.1"
+  remove   | "remove m a"
+}
+
+test "two edits at once act as if one ran after the other" with scenarios {
+  with_map(() => {
+    succeed("cue m a --beat 1.2")
+    check_concurrent(each(Edit.all).arguments, each(Edit.all).arguments, reads: ["show m"])
+  })
+}
+
+test "whatever fails, the map is the old one or the new one" (step: Edit) with scenarios {
+  with_map(() => {
+    succeed("cue m a --beat 1.2")
+    check_all_or_nothing(step.arguments, reads: ["show m"])
   })
 }
