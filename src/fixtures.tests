@@ -1,7 +1,9 @@
 // Grids and taps that several modules' tests share.
+import random
 import ./grids { Grid }
 import ./patterns { BeatNumber, Pattern }
 import ./sections { Anchor, Sample, Section }
+import ./taps { Tap, Taps }
 
 pub fn pattern(text: Str) -> Pattern { Pattern.read(text) else panic("not a pattern") }
 
@@ -17,4 +19,33 @@ pub fn grid(take parts: List<Section>) -> Grid { Grid.of(parts) else panic("not 
 // 2800.
 pub fn medley() -> Grid {
   grid([section("2+2+2+3", [(3, 0), (11, 1800)]), section("3+2+2", [(0, 2100), (6, 2800)])])
+}
+
+// Puts the taps on lines 1, 2, 3 and so on.
+pub fn taps_at(samples: [Int], marked_lines: [Int] = []) -> Taps {
+  List.filled_by(samples.size, index => {
+    Tap { line: index + 1, sample: samples[index], is_marked: marked_lines.has(index + 1) }
+  })
+}
+
+// A band that plays `count` beats from the step `start`. Its pulse is 8,000 samples at first, and
+// is `quickening` shorter in each beat. The hand that taps along is off by up to `jitter`.
+pub data Band {
+  pulses: Text,
+  start: Size = 0,
+  count: Size = 40,
+  quickening: Int = 0,
+  jitter: Size = 0,
+  seed: u64 = 1,
+}
+
+pub fn Band.tapped(self) -> List<Int> {
+  lengths = pattern(@pulses).pulses
+  var rng = random.new(@seed), samples = List<Int>(), now = 100_000
+  for index in 0..@count {
+    samples.push(now + rng.below(2 * @jitter + 1) - @jitter)
+    now += lengths[(@start + index) % lengths.size] * (8000 - @quickening * index)
+  }
+
+  samples
 }

@@ -1,0 +1,156 @@
+// Decides which step of the pattern the first tap is on, which is called the start.
+//
+// From the right start, a pulse lasts about as long in each beat as in the one before, however the
+// tempo drifts. From a wrong one, it seems to stretch and shrink in every bar.
+import ./patterns { Pattern }
+import ./taps { Taps }
+
+pub type Problem =
+  | tie(lines: List<Size>)  // a bar could begin on any of these lines
+  | stray_tap(line: Size)
+  | wrong_mark(line: Size)
+  | marks_disagree(line: Size, other_line: Size)
+
+// The time from one tap to the next.
+type Gap = Int where 1 <= it < 1 << 48
+
+fn gap_after(tapped: Taps, index: Size) -> Gap { tapped[index + 1].sample - tapped[index].sample }
+
+// Adds up how much the pulse changes from each beat to the next, in thousandths, squared. It's
+// in integers, so that starts which fit equally well get equal numbers.
+fn roughness(pattern: Pattern, tapped: Taps, start: Size) -> Size {
+  var total = 0
+  for index in 1..tapped.size - 1 {
+    before = gap_after(tapped, index - 1) * pattern.length_of(start + index)
+    after = gap_after(tapped, index) * pattern.length_of(start + index - 1)
+    change = Int(i128(after - before) * 2000 / (after + before))
+    total += change * change
+  }
+
+  total
+}
+
+// The roughness of a single slip of 5%, which is as well as anyone taps.
+const slip = 50 * 50
+
+// A hand adds roughness of its own, so a start has to win by a wide margin.
+fn is_clearly_worse(rough: Size, smooth: Size) -> Bool { rough > 2 * smooth + slip }
+
+// Whether no other start fits clearly better.
+spec fn is_contender(pattern: Pattern, tapped: Taps, start: Size) -> Bool {
+  every other in 0..pattern.pulses.size {
+    roughness(pattern, tapped, start) <= 2 * roughness(pattern, tapped, other) + slip
+  }
+}
+
+fn contenders(pattern: Pattern, tapped: Taps) -> List<Size> {
+  claim every start in result { start < pattern.pulses.size }
+  claim every start in 0..pattern.pulses.size {
+    result.has(start) == is_contender(pattern, tapped, start)
+  }
+
+  scores = List.filled_by(pattern.pulses.size, start => roughness(pattern, tapped, start))
+  best = scores.min() else panic("a pattern has a beat")
+  var found = List<Size>()
+  for start, score in scores {
+    if not is_clearly_worse(score, best) { found.push(start) }
+  }
+
+  found
+}
+
+// The first tap whose beat is over a third longer, or a quarter shorter, than the pulse around it
+// calls for. That pulse is a median of seven beats, so it follows even a sudden change of tempo.
+fn first_stray(pattern: Pattern, tapped: Taps, start: Size) -> Size? {
+  pulses = List.filled_by(tapped.size - 1, index => {
+    F64(gap_after(tapped, index)) / F64(pattern.length_of(start + index))
+  })
+
+  width = min(7, pulses.size)
+  for index, pulse in pulses {
+    from = (index - width / 2).clamp(0, pulses.size - width)
+    usual = pulses[from..from + width].sorted_by(nearby => nearby)[width / 2]
+    if 3.0 * max(pulse, usual) > 4.0 * min(pulse, usual) { return index + 1 }
+  }
+
+  none
+}
+
+// A missed tap puts all the later ones on the wrong steps. So the one to blame is where the start
+// that holds out longest goes wrong, even if another start suits more of the taps.
+fn stray_tap(pattern: Pattern, tapped: Taps) -> Problem {
+  strays = List.filled_by(pattern.pulses.size, start => first_stray(pattern, tapped, start))
+  index = strays.filter_map(stray => stray).max() else panic("some start has a stray")
+  :stray_tap(tapped[index].line)
+}
+
+fn start_from_taps(pattern: Pattern, tapped: Taps) -> Size {
+  claim if succeeds { is_clear_winner(pattern, tapped, result) }
+
+  found = contenders(pattern, tapped)
+  if found.all(start => first_stray(pattern, tapped, start) is not none) {
+    fail stray_tap(pattern, tapped)
+  }
+
+  if found.size > 1 {
+    // With less than a bar of taps, a start may put no tap on a first beat.
+    steps = pattern.pulses.size
+    first_beats = found.filter_map(start => tapped.get((steps - start) % steps)?.line)
+    fail Problem.tie(first_beats.sorted())
+  }
+
+  found[0]
+}
+
+// Whether every other start fits worse, and none nearly as well as the best.
+spec fn is_clear_winner(pattern: Pattern, tapped: Taps, start: Size) -> Bool {
+  start < pattern.pulses.size and every other in 0..pattern.pulses.size {
+    is_contender(pattern, tapped, other) == (other == start)
+  }
+}
+
+fn start_from_mark(pattern: Pattern, tapped: Taps, mark: Size) -> Size {
+  require mark < tapped.size
+  claim if succeeds {
+    result < pattern.pulses.size and obeys_marks(pattern, tapped, result)
+  }
+
+  steps = pattern.pulses.size
+  start = (steps - mark % steps) % steps
+  for index, tap in tapped {
+    if tap.is_marked and (start + index) % steps != 0 {
+      fail Problem.marks_disagree(tapped[mark].line, tap.line)
+    }
+  }
+
+  if first_stray(pattern, tapped, start) is none { return start }
+  for other in 0..steps {
+    if first_stray(pattern, tapped, other) is none { fail Problem.wrong_mark(tapped[mark].line) }
+  }
+
+  fail stray_tap(pattern, tapped)
+}
+
+spec fn obeys_marks(pattern: Pattern, tapped: Taps, start: Size) -> Bool {
+  every index in 0..tapped.size {
+    if tapped[index].is_marked { (start + index) % pattern.pulses.size == 0 }
+  }
+}
+
+pub fn choose(pattern: Pattern, tapped: Taps) -> Size {
+  // Each marked tap begins a bar.
+  claim if succeeds {
+    result < pattern.pulses.size and obeys_marks(pattern, tapped, result)
+  }
+
+  // With no mark, it never picks a start that another equals or comes close to.
+  claim if succeeds and not tapped.any(tap => tap.is_marked) {
+    every other in 0..pattern.pulses.size {
+      other == result
+        or roughness(pattern, tapped, other) > 2 * roughness(pattern, tapped, result) + slip
+    }
+  }
+
+  mark = tapped.find_where(tap => tap.is_marked) else return start_from_taps(pattern, tapped)
+  start_from_mark(pattern, tapped, mark)
+}

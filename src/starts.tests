@@ -1,0 +1,81 @@
+import ./fixtures { Band, pattern, taps_at }
+
+fn start_of(pulses: Str, samples: [Int], marked_lines: [Int] = []) -> Size {
+  choose(pattern(pulses), taps_at(samples, marked_lines))
+}
+
+table Dance   | pulses: Str {
+  karsilama   | "2+2+2+3"
+  roman       | "3+2+2+2"
+  laz         | "2+2+3"
+  turk_aksagi | "2+3"
+  curcuna     | "3+2+2+3"
+  kopanitsa   | "2+2+3+2+2"
+  subtle      | "3+3+4"
+}
+
+test "the start is found through a quickening tempo and an unsteady hand" (
+  dance: Dance,
+  step: u8,
+  seed: u64,
+) {
+  start = Int(step) % pattern(dance.pulses).pulses.size
+
+  // The tempo rises by a half, and the hand is off by up to 15 ms.
+  band = Band { pulses: dance.pulses, start, count: 100, quickening: 27, jitter: 660, seed }
+  expect start_of(dance.pulses, band.tapped()) == start
+}
+
+test "a sudden doubling of the tempo is followed" {
+  slow = Band { pulses: "2+2+2+3", start: 1, count: 41 }.tapped()
+  fast = slow[1..].map(sample => slow[40] + (sample - slow[0]) / 2)
+  expect start_of("2+2+2+3", slow + fast) == 1
+}
+
+test "a pattern that repeats within its bar always needs a mark" (seed: u64, jitter: u8) {
+  samples = Band { pulses: "2+3", start: 1, jitter, seed }.tapped()
+  expect start_of("2+3+2+3", samples) fails :tie([2, 4])
+  expect start_of("2+3+2+3", samples, [2]) == 3
+  expect start_of("2+3+2+3", samples, [4, 8]) == 1
+}
+
+test "equal beats need a mark, unless the bar has only one" {
+  samples = Band { pulses: "2" }.tapped()
+  expect start_of("2+2+2+2", samples) fails :tie([1, 2, 3, 4])
+  expect start_of("2", samples) == 0
+}
+
+test "taps that never reach the long beat need a mark" {
+  expect start_of("2+2+2+3", [0, 200, 400]) fails :tie([1])
+  expect start_of("2+2+2+3", [0, 200]) fails :tie([1, 2])
+  expect start_of("2+2+2+3", [0, 200, 400], [1]) == 0
+}
+
+test "a near tie is a tie" {
+  // These lean toward the long beat coming first, but by less than a hand can tell.
+  expect start_of("9+10", [0, 1005, 2000, 3005, 4000]) fails :tie([1, 2])
+}
+
+test "a missed tap is blamed where it was missed" {
+  missed = each(5..35)
+  var samples = Band { pulses: "2+2+2+3" }.tapped()
+  _ = samples.remove(missed)
+  expect start_of("2+2+2+3", samples, each([], [1])) fails :stray_tap(line) and line == missed + 1
+}
+
+test "a doubled tap is blamed" {
+  var samples = Band { pulses: "2+2+2+3" }.tapped()
+  samples.insert(10, samples[9] + 900)
+  expect start_of("2+2+2+3", samples) fails :stray_tap(11)
+}
+
+test "taps of another dance are refused, and not called a tie" {
+  samples = Band { pulses: each("2", "2+2+3", "2+3") }.tapped()
+  expect start_of(each("2+2+2+3", "2+2+3+3"), samples, each([], [1])) fails :stray_tap(_)
+}
+
+test "a mark is refused if the taps or another mark contradict it" {
+  samples = Band { pulses: "2+2+2+3" }.tapped()
+  expect start_of("2+2+2+3", samples, [2]) fails :wrong_mark(2)
+  expect start_of("2+2+2+3", samples, [1, 5, 10]) fails :marks_disagree(1, 10)
+}
