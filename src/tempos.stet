@@ -46,6 +46,23 @@ pub fn extend_forward(section: Section, tempo: Tempo, end: Sample) -> Section {
   Section.of(pattern, section.anchors + [anchor]) else panic("a tempo leaves each pulse a sample")
 }
 
+// Adds all the beats that fit before the section's first, back to the start of the track.
+pub fn extend_backward(section: Section, tempo: Tempo) -> Section {
+  pattern = section.pattern
+  room = tempo.pulses_in(section.first().sample)
+
+  // The new beats need numbers, so the old ones are renumbered by whole bars.
+  shift = (room / pattern.pulses.sum() + 1) * pattern.beats_per_bar()
+  shifted = section.anchors.map(anchor => Anchor { ..anchor, beat: anchor.beat + shift })
+  first = shifted[0]
+  pulse = pattern.pulse_of(first.beat)
+  beat = pattern.beat_at(pulse - room - 1) + 1
+  if beat == first.beat { return section }
+
+  anchor = Anchor { beat, sample: first.sample - tempo.samples_for(pulse - pattern.pulse_of(beat)) }
+  Section.of(pattern, [anchor] + shifted) else panic("a tempo leaves each pulse a sample")
+}
+
 // Four equal beats to the bar, from `first` to `end`, as most programs would guess.
 pub fn four_beat_section(first: Sample, tempo: Tempo, end: Sample) -> Section {
   require first <= end

@@ -19,3 +19,15 @@ test "a section is carried on by its pattern, as far as the end allows" {
   expect extend_forward(start, tempo, 899).last() == Anchor { beat: 3, sample: 600 }
   expect extend_forward(start, tempo, 900).last() == Anchor { beat: 4, sample: 900 }
 }
+
+test "a section is carried back as far as the start of the track allows" (first: u16, step: u8) {
+  start = section("2+2+2+3", [(step, first)])
+  longer = extend_backward(start, Tempo { pulses: 1, samples: 100 })
+  pattern = start.pattern
+  expect longer.last().sample == first and pattern.step_of(longer.last().beat) == step % 4
+  for beat in longer.first().beat..longer.last().beat {
+    expect longer.sample_of(beat + 1) - longer.sample_of(beat) == 100 * pattern.length_of(beat)
+  }
+
+  expect longer.first().sample < 100 * pattern.length_of(longer.first().beat + 3)
+}

@@ -1,0 +1,62 @@
+import ./fixtures { Band, pattern, taps_at }
+
+fn fit_karsilama(samples: [Int], tolerance: Sample) -> Fit {
+  fit(pattern("2+2+2+3"), taps_at(samples), tolerance)
+}
+
+fn Fit.beats(self) -> List<Int> {
+  var samples = List<Int>()
+  for beat in @section.first().beat..=@section.last().beat {
+    samples.push(@section.sample_of(beat))
+  }
+
+  samples
+}
+
+test "a steady band needs only two anchors" {
+  samples = Band { pulses: "2+2+2+3", start: 2 }.tapped()
+  fitted = fit_karsilama(samples, 0)
+  expect fitted.section.anchors
+    == [Anchor { beat: 2, sample: samples[0] }, Anchor { beat: 41, sample: samples[39] }]
+  expect fitted.beats() == samples
+}
+
+test "an anchor goes where the tempo changes" {
+  samples = [0, 200, 400, 600, 900, 1100, 1300, 1480, 1750, 1930, 2110]
+  expect fit_karsilama(samples, 0).section.anchors.map(anchor => anchor.sample) == [0, 1300, 2110]
+}
+
+test "a wobbling hand doesn't add anchors" {
+  expect fit_karsilama(Band { pulses: "2+2+2+3", jitter: 400 }.tapped(), 800).section.anchors.size
+    == 2
+}
+
+test "each tap gets a beat within the tolerance, and each anchor is a tap" (
+  step: u8,
+  quickening: i8,
+  jitter: u8,
+  tolerance: u8,
+  seed: u64,
+) {
+  samples = Band { pulses: "2+2+2+3", start: step, quickening, jitter, seed }.tapped()
+  fitted = fit_karsilama(samples, tolerance)
+  beats = fitted.beats()
+  expect beats.size == samples.size and fitted.section.first().beat == step % 4
+  for index, sample in samples { expect (beats[index] - sample).abs() <= tolerance }
+  expect fitted.section.anchors.all(anchor => samples.has(anchor.sample))
+}
+
+test "beyond the taps, each end keeps its own tempo and the tapped beats stay put" {
+  samples = Band { pulses: "2+2+2+3", quickening: 100 }.tapped()
+  fitted = fit_karsilama(samples, 0)
+  beats = fitted.extended_backward().extended_forward(samples[39] + 25_000).beats()
+
+  // There's room for 13 pulses before the taps, which hold 5 beats, and for 5 pulses after them.
+  expect beats[5..45] == samples and beats.size == 47
+  expect 3 * 7000 < beats[5] - beats[4] < 3 * 8000
+  expect 2 * 4000 < beats[46] - beats[45] < 2 * 5000
+}
+
+test "taps that are closer than their pulses are refused" {
+  expect fit(pattern("4"), taps_at([0, 4, 7]), 0) fails TooClose { line: 3 }
+}
