@@ -1,7 +1,7 @@
 // All that a file says about one track.
 import bytes { Bytes }
 import ./grids { Grid }
-import ./places { Place }
+import ./places { Place, is_carried }
 import ./sections { Sample }
 import ./times { Rate }
 
@@ -50,4 +50,35 @@ pub fn BeatMap.remove(edit self, name: Name) {
 
   if not @places.has(name) { fail Refusal.unknown_name }
   @places.retain((other, _) => other != name)
+}
+
+pub fn BeatMap.with_grid(self, grid: Grid) -> BeatMap {
+  require grid.last_sample() <= @length
+  claim result.grid == grid and result.rate == @rate and result.length == @length
+
+  // No cue or loop is lost or made up, and each is where it should be.
+  claim every name, _ in result.places { @places.has(name) }
+  claim every name, was in @places {
+    result.places.get(name) is some(now) and is_carried(was, @grid, now, grid)
+  }
+
+  // What's fixed to samples never moves.
+  claim every name, was in @places {
+    if was.is_fixed() { result.places.get(name) == was }
+  }
+
+  var carried = Map<Name, Place>()
+  for name, place in @places {
+    invariant every done, now in carried {
+      @places.get(done) is some(was)
+        and now.fits(grid, @length)
+        and is_carried(was, @grid, now, grid)
+    }
+
+    invariant every done, _ in @places { _rest.has(done) or carried.has(done) }
+
+    carried[name] = place.carried(@grid, grid, @length)
+  }
+
+  BeatMap { ..self, grid, places: carried }
 }

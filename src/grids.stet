@@ -81,6 +81,30 @@ pub fn Grid.beat_on(self, sample: Sample) -> Beat? {
   if @sample_of(beat) == sample { beat } else { none }
 }
 
+// The beat after this one, or none at the end of the grid.
+pub fn Grid.next(self, beat: Beat) -> Beat? {
+  require @has(beat)
+
+  if beat.number < @sections[beat.section].last().beat {
+    return Beat { ..beat, number: beat.number + 1 }
+  }
+
+  section = try @sections.get(beat.section + 1)
+  Beat { section: beat.section + 1, number: section.first().beat }
+}
+
+// The beat before this one, or none at the start of the grid.
+pub fn Grid.previous(self, beat: Beat) -> Beat? {
+  require @has(beat)
+
+  if beat.number > @sections[beat.section].first().beat {
+    return Beat { ..beat, number: beat.number - 1 }
+  }
+
+  section = try @sections.get(beat.section - 1)
+  Beat { section: beat.section - 1, number: section.last().beat }
+}
+
 // Beats are on strictly increasing samples, from one section to the next too.
 pub proof fn beats_rise(grid: Grid, earlier: Beat, later: Beat) {
   require grid.has(earlier), grid.has(later), earlier.is_before(later)

@@ -42,3 +42,42 @@ pub fn Place.whole_bars(self, grid: Grid) -> Int? {
     :fixed_loop(start, end) => bars.whole_bars(grid, try grid.beat_on(start), try grid.beat_on(end))
   }
 }
+
+// Where a cue or a loop goes when a grid is replaced. `to` needs two beats, to have room for a
+// loop.
+pub fn Place.carried(self, from: Grid, to: Grid, length: Sample) -> Place {
+  require @fits(from, length)
+  claim result.fits(to, length) and is_carried(self, from, result, to)
+
+  match self {
+    :fixed_cue(_) | :fixed_loop(_, _) => self
+    :tied_cue(beat) => :tied_cue(to.nearest(from.sample_of(beat)))
+    :tied_loop(start, end) => {
+      loop_between(to, to.nearest(from.sample_of(start)), to.nearest(from.sample_of(end)))
+    }
+  }
+}
+
+// A loop whose ends have met on one beat is opened up to last a beat.
+fn loop_between(grid: Grid, start: Beat, end: Beat) -> Place {
+  require grid.has(start), grid.has(end)
+
+  if start.is_before(end) { return :tied_loop(start, end) }
+  if grid.next(start) is some(next) { return :tied_loop(start, next) }
+  :tied_loop(grid.previous(end) else panic("the grid has two beats"), end)
+}
+
+// What's fixed stays put, and what's tied goes to the nearest beat. So does at least one end of a
+// tied loop, and both do unless the loop is left with a single beat.
+pub spec fn is_carried(was: Place, from: Grid, now: Place, to: Grid) -> Bool {
+  match was {
+    :fixed_cue(_) | :fixed_loop(_, _) => now == was
+    :tied_cue(beat) => now is :tied_cue(new_beat) and to.is_nearest(new_beat, from.position(beat))
+    :tied_loop(start, end) => now is :tied_loop(new_start, new_end) and {
+      starts_nearest = to.is_nearest(new_start, from.position(start))
+      ends_nearest = to.is_nearest(new_end, from.position(end))
+      (starts_nearest and ends_nearest)
+        or ((starts_nearest or ends_nearest) and to.next(new_start) == new_end)
+    }
+  }
+}
