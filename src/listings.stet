@@ -56,11 +56,11 @@ fn place_table(map: BeatMap) -> Text {
   unicode.format_table(rows, [])
 }
 
-fn kind(place: Place) -> Text {
+pub fn kind(place: Place) -> Text {
   if place.is_loop() { "loop" } else { "cue" }
 }
 
-fn beats_text(map: BeatMap, place: Place) -> Text {
+pub fn beats_text(map: BeatMap, place: Place) -> Text {
   match place {
     :tied_cue(beat) => "{bars.address_of(map.grid, beat)}"
     :tied_loop(start, end) => "{bars.address_of(map.grid, start)}-{bars.address_of(map.grid, end)}"
@@ -68,7 +68,7 @@ fn beats_text(map: BeatMap, place: Place) -> Text {
   }
 }
 
-fn clock_text(map: BeatMap, place: Place) -> Text {
+pub fn clock_text(map: BeatMap, place: Place) -> Text {
   place.samples(map.grid).map(sample => times.clock(sample, map.rate)).join("-")
 }
 
