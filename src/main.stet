@@ -4,11 +4,16 @@ import io
 import system
 import ./bars { Address }
 import ./beat_maps { BeatMap, Name }
+import ./fitting
 import ./grids { Beat, Grid }
 import ./listings
 import ./map_files
+import ./patterns { Pattern }
 import ./places { Place }
+import ./refits { Request }
 import ./sections { Sample }
+import ./starts
+import ./taps
 import ./tempos { Speed, Tempo }
 import ./times { Rate, Time }
 
@@ -21,6 +26,8 @@ type Command =
   | cue(map: cli.File, name: Name, CueOptions)  // add a cue
   | add_loop(map: cli.File, name: Name, LoopOptions)  // add a loop
   | remove(map: cli.File, name: Name)  // remove a cue or a loop
+  // replace the grid. TAPS has a TIME on each line
+  | fit(map: cli.File, taps: cli.FileOrDash, FitOptions)
 
 data NewOptions {
   length: Time,         // how long the track is
@@ -39,6 +46,13 @@ data LoopOptions {
   at: (Time, Time)?,           // fix it to these samples, each a TIME
 } where (beats is none) != (at is none), "give either --beats or --at"
 
+data FitOptions {
+  pattern: Pattern,  // each beat's pulses, as in 2+2+2+3
+  first_beat: Size?,  // the tap on this line begins a bar, as does one with a * after it
+  tolerance: Time = :nanoseconds(25_000_000),  // how far a beat may be from its tap
+  dry_run: Bool,  // report, but don't save
+}
+
 Command is cli.Cli { add_loop as "loop" }
 
 CueOptions is cli.Cli {
@@ -49,6 +63,12 @@ CueOptions is cli.Cli {
 LoopOptions is cli.Cli {
   beats as "--beats START END"
   at as "--at START END"
+}
+
+FitOptions is cli.Cli {
+  pattern as "--pattern PULSES"
+  first_beat as "--first-beat LINE"
+  tolerance as "--tolerance TIME"
 }
 
 NewOptions is cli.Cli {
@@ -71,13 +91,16 @@ fn decode(file: cli.File, contents: [u8]) -> BeatMap {
 fn load(file: cli.File) -> BeatMap { decode(file, io.read(file.path())) }
 
 // Every command that edits a map goes through here. Runs take turns, and save all or nothing.
-fn change<E>(file: cli.File, f: readonly fn(edit BeatMap) fails E) {
+fn change<R: Owned, E>(file: cli.File, f: readonly fn(edit BeatMap) -> R fails E) -> R {
+  var answer: R? = none
   io.update(file.path(), saved => {
     contents = saved else fail io.error(file.path(), :missing)
     var map = decode(file, contents)
-    f(edit map)
+    answer = some(f(edit map))
     map_files.encode(map)
   })
+
+  answer else panic("an update calls its function")
 }
 
 fn create(file: cli.File, options: NewOptions) {
@@ -111,6 +134,39 @@ fn LoopOptions.place(self, map: BeatMap) -> Place {
   :fixed_loop(sample_at(start, map.rate), sample_at(end, map.rate))
 }
 
+// Returns the report.
+fn refit(edit map: BeatMap, tap_text: Str, options: FitOptions) -> Text {
+  request = Request {
+    pattern: options.pattern,
+    tapped: taps.read(tap_text, map.rate, map.length, options.first_beat),
+    tolerance: sample_at(options.tolerance, map.rate),
+  }
+
+  outcome = refits.refit(map, request)
+  map = outcome.map
+  outcome.report
+}
+
+fn fit(file: cli.File, tap_file: cli.FileOrDash, options: FitOptions) {
+  // A dry run writes no file.
+  claim if options.dry_run { change never called }
+  claim never uses files except [files.read, change]
+
+  tap_bytes = io.reader_or_stdin(tap_file.path()).read_all()
+  tap_text = tap_bytes.utf8() else fail Failure.bad_file("{tap_file.text()}: it isn't UTF-8 text")
+  if options.dry_run {
+    var map = load(file)
+    io.write_stdout(
+      refit(edit map, tap_text, options) + "\nThis was a dry run, so nothing was saved.\n"
+    )
+  } else {
+    text = change(file, (edit map) => refit(edit map, tap_text, options))
+    io.write_stdout(text) catch e {
+      fail Failure.bad_file("the map was saved, but the report was lost: {e.unquoted()}")
+    }
+  }
+}
+
 fn run(command: Command) {
   match command {
     :new(file, options) => create(file, options)
@@ -122,6 +178,7 @@ fn run(command: Command) {
     :cue(file, name, options) => change(file, (edit map) => map.add(name, options.place(map)))
     :add_loop(file, name, options) => change(file, (edit map) => map.add(name, options.place(map)))
     :remove(file, name) => change(file, (edit map) => map.remove(name))
+    :fit(file, tap_file, options) => fit(file, tap_file, options)
   }
 }
 
@@ -135,6 +192,11 @@ fn main() -> u8 {
     return match e {
       Failure(:refused(message)) => report(1, message)
       beat_maps.Refusal(refusal) => report(1, refusal.message)
+      taps.BadTap(bad) => report(1, "taps, line {bad.line}: {bad.problem.message}")
+      taps.TooFew(_) => report(1, "it takes at least two taps")
+      fitting.TooClose(close) =>
+        report(1, "taps, line {close.line}: this beat has fewer samples than pulses")
+      starts.Problem(problem) => report(if problem is :tie(_) { 3 } else { 1 }, problem.message())
       Failure(:bad_file(message)) => report(2, message)
       io.Error(error) => report(2, "{error.unquoted()}")
     }

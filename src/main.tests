@@ -3,10 +3,14 @@ import server/scenarios {
   CommandResult, check_all_or_nothing, check_concurrent, read_file_bytes, run_command, write_file,
 }
 
-// Starts with the map m: 8 seconds at 1,000 Hz, with a four-beat grid of 500 samples to the beat.
+// Two bars of 2+2+2+3 from their third beat, with 200 samples to the pulse.
+const karsilama_taps = "1000\n1400\n2000\n2400\n2800\n3200\n3800\n4200\n4600\n"
+
+// Starts with those taps, and the map m: 8 seconds at 1,000 Hz, with four beats of 500 to the bar.
 fn with_map(scene: fn()) {
   scenarios.run(main, autostart: false, () => {
     succeed("new m --length 8s --rate 1000")
+    write_file("taps", karsilama_taps)
     scene()
   })
 }
@@ -112,10 +116,100 @@ test "a cue or a loop that makes no sense is refused" with scenarios {
   })
 }
 
+test "fit replaces the four-beat grid, moves what's tied and reports broken loops" with scenarios {
+  with_map(() => {
+    succeed("cue m entrance --beat 3.1")
+    succeed("cue m speech --at 4s")
+    succeed("loop m circle --beats 1.3 2.3")
+    expect output_of("fit m taps --pattern 2+2+2+3") == """
+      2+2+2+3 fits 9 taps. The first is beat 1.3, and the grid has 4 anchors.
+
+      kind  name      was      now      moved
+      cue   entrance  3.1      3.1      -200 ms
+      loop  circle    1.3-2.3  1.3-2.3  +0 ms, -200 ms
+
+      """
+    expect output_of("show m") == """
+      0:08.000 long, 8000 samples at 1000 Hz
+
+      pattern 2+2+2+3
+      anchor  sample      time  pulses/min
+         1.1     200  0:00.200       300.0
+         1.3    1000  0:01.000       300.0
+         3.3    4600  0:04.600       300.0
+         5.2    7800  0:07.800
+
+      kind  name      beat     sample     time               length
+      loop  circle    1.3-2.3  1000-2800  0:01.000-0:02.800  1 bar
+      cue   entrance  3.1      3800       0:03.800
+      cue   speech    fixed    4000       0:04.000
+
+      """
+
+    succeed("new again --length 8s --rate 1000")
+    succeed("loop again long --beats 1.1 4.1")
+    expect output_of("fit again taps --pattern 2+2+2+3")
+      .ends_with("Loop \"long\" (0:00.200-0:06.000) no longer spans whole bars. It was 3 bars.\n")
+  })
+}
+
+test "a dry run reports the same, and saves nothing" with scenarios {
+  with_map(() => {
+    succeed("cue m entrance --beat 3.1")
+    before = read_file_bytes("m")
+    dry = run_command("fit m - --pattern 2+2+2+3 --dry-run", input: karsilama_taps).stdout
+    expect read_file_bytes("m") == before
+    expect dry
+      == output_of("fit m taps --pattern 2+2+2+3") + "\nThis was a dry run, so nothing was saved.\n"
+  })
+}
+
+test "a tie asks for a marked first beat, which settles it" with scenarios {
+  with_map(() => {
+    write_file("even", "0\n400\n1000\n1400\n2000\n2400\n")
+    expect_failure(
+      "fit m even --pattern 2+3+2+3",
+      3,
+      "the taps fit more than one starting beat equally well. Mark a first beat, perhaps on line 1 or 3, with a * after its time or with --first-beat LINE",
+    )
+    expect output_of("fit m even --pattern 2+3+2+3 --first-beat 3")
+      .contains("The first is beat 0.3,")
+
+    write_file("even", "0 *\n400\n1000\n1400\n2000\n2400\n")
+    expect output_of("fit m even --pattern 2+3+2+3").contains("The first is beat 1.1,")
+  })
+}
+
+test "bad taps are refused by their line" with scenarios {
+  with_map(() => {
+    fit_taps = "fit m taps --pattern 2+2+2+3"
+    expect_failure(
+      "{fit_taps} --first-beat 1",
+      1,
+      "taps, line 1: this tap is marked as a first beat, but the taps only fit if it isn't",
+    )
+    write_file("taps", karsilama_taps.replace("2800\n", ""))
+    expect_failure(
+      fit_taps,
+      1,
+      "taps, line 5: this tap doesn't fit the pattern. Was one missed or doubled near here?",
+    )
+    write_file("taps", "1s\n9s")
+    expect_failure(fit_taps, 1, "taps, line 2: this tap is past the end of the track")
+    write_file("taps", "1 *\n2")
+    expect_failure(fit_taps, 1, "taps, line 2: this beat has fewer samples than pulses")
+    write_file("taps", "")
+    expect_failure(fit_taps, 1, "it takes at least two taps")
+    write_file("taps", [0xff])
+    expect_failure(fit_taps, 2, "taps: it isn't UTF-8 text")
+  })
+}
+
 table Edit | arguments: Str {
   add_cue  | "cue m b --beat 2.1"
   add_loop | "loop m b --beats 1.1 2.1"
   remove   | "remove m a"
+  fit      | "fit m taps --pattern 2+2+2+3"
 }
 
 test "two edits at once act as if one ran after the other" with scenarios {

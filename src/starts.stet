@@ -11,6 +11,27 @@ pub type Problem =
   | wrong_mark(line: Size)
   | marks_disagree(line: Size, other_line: Size)
 
+pub fn Problem.message(self) -> Text {
+  match self {
+    :tie(lines) => "the taps fit more than one starting beat equally well. " + advice(lines)
+    :stray_tap(line) =>
+      "taps, line {line}: this tap doesn't fit the pattern. Was one missed or doubled near here?"
+    :wrong_mark(line) =>
+      "taps, line {line}: this tap is marked as a first beat, but the taps only fit if it isn't"
+    :marks_disagree(line, other_line) =>
+      "taps, line {other_line}: this mark isn't a whole number of bars after the one on line {line}"
+  }
+}
+
+fn advice(lines: [Size]) -> Text {
+  if lines.is_empty() {
+    return "Tap a whole bar or more, and mark a first beat with a * after its time"
+  }
+
+  choices = lines.map(line => "{line}").join(" or ")
+  "Mark a first beat, perhaps on line {choices}, with a * after its time or with --first-beat LINE"
+}
+
 // The time from one tap to the next.
 type Gap = Int where 1 <= it < 1 << 48
 

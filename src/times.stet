@@ -6,6 +6,8 @@ pub type Rate = Int where 1 <= it < 1 << 32
 
 const nanos_per_second = 1_000_000_000
 
+type Seconds = Decimal(9)
+
 pub type Time = samples(Int) | nanoseconds(Int)
 
 pub const hint = "a sample number such as 44100, or a time such as 12s, 62.5, 1:02.5 or 20ms"
@@ -16,7 +18,7 @@ pub Time is Shown, FromText {
   fn text(self) -> Text {
     match self {
       :samples(count) => "{count}"
-      :nanoseconds(count) => "{count / nanos_per_second}.{(count % nanos_per_second).zero_pad(9)}s"
+      :nanoseconds(count) => "{Seconds.units(count).text().without_trailing_zeros()}s"
     }
   }
 
