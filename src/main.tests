@@ -153,6 +153,22 @@ test "fit replaces the four-beat grid, moves what's tied and reports broken loop
   })
 }
 
+test "a medley is fitted one dance at a time" with scenarios {
+  with_map(() => {
+    _ = output_of("fit m taps --pattern 2+2+2+3")
+    succeed("loop m first --beats 1.1 3.1")
+    write_file("laz", "5600\n5900\n6200\n6650\n6950\n7250\n")
+    expect output_of("fit m laz --pattern 2+2+3 --keep-before")
+      == "2+2+3 fits 6 taps. The first is beat 4.1, and the grid has 7 anchors.\n"
+    expect output_of("beats m").contains("3.4\t5000\t0:05.000\t3\n4.1\t5600\t0:05.600\t2\n")
+
+    // Fitting the first dance again leaves the second alone.
+    before = output_of("beats m")
+    _ = output_of("fit m taps --pattern 2+2+2+3 --keep-after")
+    expect output_of("beats m") == before
+  })
+}
+
 test "a dry run reports the same, and saves nothing" with scenarios {
   with_map(() => {
     succeed("cue m entrance --beat 3.1")

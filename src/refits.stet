@@ -2,20 +2,28 @@
 import unicode
 import ./beat_maps { BeatMap, Name }
 import ./fitting
-import ./grids { Grid }
 import ./listings
+import ./medleys
 import ./patterns { Pattern }
 import ./places { Place }
 import ./sections { Sample }
 import ./taps { Taps }
 
-pub data Request { pattern: Pattern, tapped: Taps, tolerance: Sample }
+pub data Request {
+  pattern: Pattern,
+  tapped: Taps,
+  tolerance: Sample,
+  keeps_before: Bool = false,  // the old beats before the first tap
+  keeps_after: Bool = false,   // the old beats after the last tap
+}
+
 pub data Outcome { map: BeatMap, report: Text }
 
 pub fn refit(map: BeatMap, request: Request) -> Outcome {
   fitted = fitting.fit(request.pattern, request.tapped, request.tolerance)
-  section = fitted.extended_backward().extended_forward(map.length).section
-  grid = Grid.of([section]) else panic("one section is a grid")
+  opened = if request.keeps_before { fitted } else { fitted.extended_backward() }
+  closed = if request.keeps_after { opened } else { opened.extended_forward(map.length) }
+  grid = medleys.splice(map.grid, closed.section, request.keeps_before, request.keeps_after)
   now = map.with_grid(grid)
   Outcome {
     map: now,
@@ -42,7 +50,7 @@ fn moves(was: BeatMap, now: BeatMap, request: Request) -> Text {
 
     shifts = List.filled_by(to.size, end => shift_text(to[end] - from[end], now.rate)).join(", ")
     var row: List<Text> = [listings.kind(place), name, old_beats, new_beats, shifts]
-    if from.any(sample => not is_tapped(sample, request.tapped)) { row.push("outside the taps") }
+    if to.any(sample => is_guessed(sample, request)) { row.push("outside the taps") }
     rows.push(row)
   }
 
@@ -53,8 +61,10 @@ fn place_of(map: BeatMap, name: Name) -> Place {
   map.places.get(name) else panic("a new grid keeps the same names")
 }
 
-fn is_tapped(sample: Sample, tapped: Taps) -> Bool {
-  tapped[0].sample <= sample <= tapped[tapped.size - 1].sample
+// Whether a new beat on this sample comes from carrying the tempo on past the taps.
+fn is_guessed(sample: Sample, request: Request) -> Bool {
+  (sample < request.tapped[0].sample and not request.keeps_before)
+    or (sample > request.tapped[request.tapped.size - 1].sample and not request.keeps_after)
 }
 
 fn shift_text(samples: Int, rate: Int) -> Text {
