@@ -18,8 +18,8 @@ pub type Fit {
 }
 
 // Every anchor is a tap, and every other tap is within `tolerance` samples of its beat.
-pub fn fit(pattern: Pattern, tapped: Taps, tolerance: Sample) -> Fit {
-  start = starts.choose(pattern, tapped)
+pub fn fit(pattern: Pattern, tapped: Taps, tolerance: Sample, allows_strays: Bool = false) -> Fit {
+  start = starts.choose(pattern, tapped, allows_strays)
   points = List.filled_by(tapped.size, index => Anchor {
     beat: start + index,
     sample: tapped[index].sample,

@@ -50,6 +50,7 @@ data FitOptions {
   pattern: Pattern,  // each beat's pulses, as in 2+2+2+3
   first_beat: Size?,  // the tap on this line begins a bar, as does one with a * after it
   tolerance: Time = :nanoseconds(25_000_000),  // how far a beat may be from its tap
+  allow_strays: Bool,  // accept beats that are far too long or short, as at a pause
   keep_before: Bool,  // keep the old beats before the first tap
   keep_after: Bool,  // keep the old beats after the last tap
   dry_run: Bool,  // report, but don't save
@@ -142,6 +143,7 @@ fn refit(edit map: BeatMap, tap_text: Str, options: FitOptions) -> Text {
     pattern: options.pattern,
     tapped: taps.read(tap_text, map.rate, map.length, options.first_beat),
     tolerance: sample_at(options.tolerance, map.rate),
+    allows_strays: options.allow_strays,
     keeps_before: options.keep_before,
     keeps_after: options.keep_after,
   }

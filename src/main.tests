@@ -196,6 +196,15 @@ test "a tie asks for a marked first beat, which settles it" with scenarios {
   })
 }
 
+test "a held beat is accepted on request" with scenarios {
+  with_map(() => {
+    write_file("held", "0 *\n400\n800\n1200\n2400\n2800\n3200\n")
+    expect run_command("fit m held --pattern 2+2+2+3").exit_code == 1
+    _ = output_of("fit m held --pattern 2+2+2+3 --allow-strays")
+    expect output_of("beats m").contains("1.4\t1200\t0:01.200\t3\n2.1\t2400\t")
+  })
+}
+
 test "bad taps are refused by their line" with scenarios {
   with_map(() => {
     fit_taps = "fit m taps --pattern 2+2+2+3"
@@ -208,7 +217,7 @@ test "bad taps are refused by their line" with scenarios {
     expect_failure(
       fit_taps,
       1,
-      "taps, line 5: this tap doesn't fit the pattern. Was one missed or doubled near here?",
+      "taps, line 5: this tap doesn't fit the pattern. Was one missed or doubled near here? If not, use --allow-strays",
     )
     write_file("taps", "1s\n9s")
     expect_failure(fit_taps, 1, "taps, line 2: this tap is past the end of the track")

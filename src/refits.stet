@@ -13,6 +13,7 @@ pub data Request {
   pattern: Pattern,
   tapped: Taps,
   tolerance: Sample,
+  allows_strays: Bool = false,
   keeps_before: Bool = false,  // the old beats before the first tap
   keeps_after: Bool = false,   // the old beats after the last tap
 }
@@ -20,7 +21,7 @@ pub data Request {
 pub data Outcome { map: BeatMap, report: Text }
 
 pub fn refit(map: BeatMap, request: Request) -> Outcome {
-  fitted = fitting.fit(request.pattern, request.tapped, request.tolerance)
+  fitted = fitting.fit(request.pattern, request.tapped, request.tolerance, request.allows_strays)
   opened = if request.keeps_before { fitted } else { fitted.extended_backward() }
   closed = if request.keeps_after { opened } else { opened.extended_forward(map.length) }
   grid = medleys.splice(map.grid, closed.section, request.keeps_before, request.keeps_after)

@@ -14,8 +14,7 @@ pub type Problem =
 pub fn Problem.message(self) -> Text {
   match self {
     :tie(lines) => "the taps fit more than one starting beat equally well. " + advice(lines)
-    :stray_tap(line) =>
-      "taps, line {line}: this tap doesn't fit the pattern. Was one missed or doubled near here?"
+    :stray_tap(line) => "taps, line {line}: this tap doesn't fit the pattern. Was one missed or doubled near here? If not, use --allow-strays"
     :wrong_mark(line) =>
       "taps, line {line}: this tap is marked as a first beat, but the taps only fit if it isn't"
     :marks_disagree(line, other_line) =>
@@ -105,11 +104,11 @@ fn stray_tap(pattern: Pattern, tapped: Taps) -> Problem {
   :stray_tap(tapped[index].line)
 }
 
-fn start_from_taps(pattern: Pattern, tapped: Taps) -> Size {
+fn start_from_taps(pattern: Pattern, tapped: Taps, allows_strays: Bool) -> Size {
   claim if succeeds { is_clear_winner(pattern, tapped, result) }
 
   found = contenders(pattern, tapped)
-  if found.all(start => first_stray(pattern, tapped, start) is not none) {
+  if not allows_strays and found.all(start => first_stray(pattern, tapped, start) is not none) {
     fail stray_tap(pattern, tapped)
   }
 
@@ -130,7 +129,7 @@ spec fn is_clear_winner(pattern: Pattern, tapped: Taps, start: Size) -> Bool {
   }
 }
 
-fn start_from_mark(pattern: Pattern, tapped: Taps, mark: Size) -> Size {
+fn start_from_mark(pattern: Pattern, tapped: Taps, mark: Size, allows_strays: Bool) -> Size {
   require mark < tapped.size
   claim if succeeds {
     result < pattern.pulses.size and obeys_marks(pattern, tapped, result)
@@ -144,7 +143,7 @@ fn start_from_mark(pattern: Pattern, tapped: Taps, mark: Size) -> Size {
     }
   }
 
-  if first_stray(pattern, tapped, start) is none { return start }
+  if allows_strays or first_stray(pattern, tapped, start) is none { return start }
   for other in 0..steps {
     if first_stray(pattern, tapped, other) is none { fail Problem.wrong_mark(tapped[mark].line) }
   }
@@ -158,7 +157,7 @@ spec fn obeys_marks(pattern: Pattern, tapped: Taps, start: Size) -> Bool {
   }
 }
 
-pub fn choose(pattern: Pattern, tapped: Taps) -> Size {
+pub fn choose(pattern: Pattern, tapped: Taps, allows_strays: Bool = false) -> Size {
   // Each marked tap begins a bar.
   claim if succeeds {
     result < pattern.pulses.size and obeys_marks(pattern, tapped, result)
@@ -172,6 +171,7 @@ pub fn choose(pattern: Pattern, tapped: Taps) -> Size {
     }
   }
 
-  mark = tapped.find_where(tap => tap.is_marked) else return start_from_taps(pattern, tapped)
-  start_from_mark(pattern, tapped, mark)
+  mark = tapped.find_where(tap => tap.is_marked)
+    else return start_from_taps(pattern, tapped, allows_strays)
+  start_from_mark(pattern, tapped, mark, allows_strays)
 }

@@ -79,3 +79,11 @@ test "a mark is refused if the taps or another mark contradict it" {
   expect start_of("2+2+2+3", samples, [2]) fails :wrong_mark(2)
   expect start_of("2+2+2+3", samples, [1, 5, 10]) fails :marks_disagree(1, 10)
 }
+
+test "allowing strays lets a pause through, but settles no tie" {
+  steady = Band { pulses: "2+3", start: 1 }.tapped()
+  paused = steady[..20] + steady[20..].map(sample => sample + 30_000)
+  expect start_of("2+3", paused) fails :stray_tap(21)
+  expect choose(pattern("2+3"), taps_at(paused, each([], [2])), allows_strays: true) == 1
+  expect choose(pattern("2+3+2+3"), taps_at(paused), allows_strays: true) fails :tie([2, 4])
+}
