@@ -12,3 +12,13 @@ test "the nearest beat may be in either section" {
   expect medley().nearest(1951) == Beat { section: 1, number: 0 }
   expect medley().sample_of(medley().nearest(2560)) == 2600
 }
+
+test "next and previous cross from one section to the other, and stop at the ends" {
+  track = medley()
+  end_of_first = Beat { section: 0, number: 11 }
+  start_of_second = Beat { section: 1, number: 0 }
+  expect track.next(end_of_first) == start_of_second
+  expect track.previous(start_of_second) == end_of_first
+  expect track.previous(Beat { section: 0, number: 3 }) is none
+  expect track.next(Beat { section: 1, number: 6 }) is none
+}

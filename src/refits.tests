@@ -1,5 +1,6 @@
 import ./fixtures { grid, pattern, section, taps_at }
 import ./grids { Beat }
+import ./patterns
 
 fn on(number: u8) -> Beat { Beat { section: 0, number } }
 
@@ -48,4 +49,109 @@ test "a second fit to the same taps changes nothing" (start: u8, beats: u8) {
   map.add("loop", :tied_loop(on(start % 12), on(start % 12 + 1 + beats % 12)))
   once = refit(map, request()).map
   expect refit(once, request()).map == once
+}
+
+// The test below compares with a slow model, which works on a plain list of beats.
+data PlainBeat { sample: Int, section: Int, step: Int, steps: Int }
+
+// Walks from each anchor to the next, a pulse at a time.
+fn plain_beats(map: BeatMap) -> List<PlainBeat> {
+  var beats = List<PlainBeat>()
+  for index, part in map.grid.sections {
+    lengths = part.pattern.pulses
+    steps = lengths.size
+    for at, from in part.anchors {
+      beats.push(PlainBeat { sample: from.sample, section: index, step: from.beat % steps, steps })
+      to = part.anchors.get(at + 1) else continue
+      var whole = 0, elapsed = 0
+      for beat in from.beat..to.beat { whole += lengths[beat % steps] }
+      for beat in from.beat + 1..to.beat {
+        elapsed += lengths[(beat - 1) % steps]
+        sample = from.sample + (to.sample - from.sample) * elapsed / whole
+        beats.push(PlainBeat { sample, section: index, step: beat % steps, steps })
+      }
+    }
+  }
+
+  beats
+}
+
+// Whether the played beats can be taken a whole bar at a time, and lead back to the same step.
+fn is_plainly_whole(beats: [PlainBeat], start: Int, end: Int) -> Bool {
+  var at = beats.find_where(beat => beat.sample == start) else return false
+  last = beats.find_where(beat => beat.sample == end) else return false
+  if beats[at].section == beats[last].section { return (last - at) % beats[at].steps == 0 }
+  while at < last {
+    next = at + beats[at].steps
+    if beats[at].step != 0 or next > last or beats[next - 1].section != beats[at].section {
+      return false
+    }
+
+    at = next
+  }
+
+  beats[last].step == 0
+}
+
+type Gap = Int where 3 <= it <= 400
+type Gaps = List<Gap> where 1 <= it.size <= 10
+type FirstTap = Int where 0 <= it <= 2000
+type Lengths = List<ShortBeat> where 1 <= it.size <= 4
+type ShortBeat = Int where 1 <= it <= 3
+
+data Attempt {
+  lengths: Lengths,
+  first: FirstTap,
+  gaps: Gaps,
+  tolerance: u8,
+  keeps_before: Bool,
+  keeps_after: Bool,
+}
+
+fn Attempt.request(self) -> Request {
+  var samples: List<Int> = [@first]
+  for gap in @gaps { samples.push(samples[samples.size - 1] + gap) }
+  Request {
+    pattern: Pattern { pulses: @lengths.map(length => patterns.Pulses(length)) },
+    tapped: taps_at(samples, [1]),
+    tolerance: @tolerance,
+    allows_strays: true,
+    keeps_before: @keeps_before,
+    keeps_after: @keeps_after,
+  }
+}
+
+test "any run of fits agrees with the model" (attempts: [Attempt; 3]) {
+  var map = wrong_map()
+  for bar in 0..5 {
+    map.add("cue {bar}", :tied_cue(on(u8(5 * bar))))
+    map.add("loop {bar}", :tied_loop(on(u8(4 * bar)), on(u8(4 * bar + 4))))
+    map.add("fixed {bar}", :fixed_loop(1000 * bar, 1000 * bar + 1000))
+  }
+
+  for attempt in attempts {
+    outcome = refit(map, attempt.request())
+    beats = plain_beats(outcome.map)
+    for at in 1..beats.size { expect beats[at - 1].sample < beats[at].sample <= 6000 }
+    for name, was in map.places {
+      from = was.samples(map.grid)
+      to = place_of(outcome.map, name).samples(outcome.map.grid)
+      nearest = from.map(sample => {
+        (beats.min_by(beat => (beat.sample - sample).abs()) else panic("a grid has beats")).sample
+      })
+
+      if was.is_fixed() {
+        expect to == from
+      } else if was.is_loop() and nearest[0] == nearest[1] {
+        expect to.has(nearest[0]) and beats.count(beat => to[0] <= beat.sample < to[1]) == 1
+      } else {
+        expect to == nearest
+      }
+
+      is_broken = was.is_loop() and not is_plainly_whole(beats, to[0], to[1])
+      expect outcome.report.contains("Loop \"{name}\"") == is_broken
+    }
+
+    map = outcome.map
+  }
 }
