@@ -1,3 +1,4 @@
+import codec
 import ./fixtures { medley }
 import ./grids { Beat }
 
@@ -12,6 +13,18 @@ fn sample_map() -> BeatMap {
 }
 
 test "a map reads back" { expect decode(encode(sample_map())) == sample_map() }
+
+// These bytes were saved by the first version. Every later one has to read them.
+test "an existing file stays readable" {
+  saved = codec.from_hex(
+    [
+      "57444246842c2fe43216b5c5b5684161c186ab82766b11f004004162c124b60a4163c2fc4382766b11f004008276",
+      "6b11f000014164c2c0730a1419e8038156dea20213141486a202441497c500031908070b4402020203a202441497",
+      "c51934080019f00a064303020219b80b57b1d6cd",
+    ].join("")
+  ) else panic("it's hex")
+  expect decode(saved) == sample_map()
+}
 
 test "another kind of file isn't taken for a damaged map" {
   expect decode(each("", "RIFF....WAVE")) fails :not_a_map
