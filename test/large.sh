@@ -1,0 +1,33 @@
+#!/bin/sh
+# Runs the built program on a million taps, and on the longest track that a file can hold.
+set -eu
+
+# The pulse swings slowly between 7,000 and 9,000 samples.
+awk 'BEGIN {
+  for (beat = 0; beat < 1000000; beat++) {
+    printf "%.0f\n", now
+    now += (beat % 4 == 3 ? 3 : 2) * int(8000 + 1000 * sin(beat / 500))
+  }
+}' > taps
+
+"$PROGRAM" new night.beats --length "$(tail -n 1 taps)"
+"$PROGRAM" loop night.beats all --beats 1.1 200000.1
+"$PROGRAM" fit night.beats taps --pattern 2+2+2+3 --tolerance 0 | grep -q 'fits 1000000 taps'
+"$PROGRAM" beats night.beats | cut -f 2 | cmp - taps
+
+"$PROGRAM" fit night.beats taps --pattern 2+2+2+3 > /dev/null
+"$PROGRAM" beats night.beats | cut -f 2 | paste - taps > pairs
+awk '$1 - $2 > 1103 || $2 - $1 > 1103 { print "over 25 ms from its tap:", $0; exit 1 }' pairs
+"$PROGRAM" show night.beats > /dev/null
+
+# Refitting the start of the night leaves the rest of a steady grid where it was.
+"$PROGRAM" new steady.beats --length "$(tail -n 1 taps)" --bpm 130
+"$PROGRAM" beats steady.beats | tail -n 800000 | cut -f 2 > kept
+head -n 100 taps | "$PROGRAM" fit steady.beats - --pattern 2+2+2+3 --keep-after > /dev/null
+"$PROGRAM" beats steady.beats | tail -n 800000 | cut -f 2 | cmp - kept
+
+"$PROGRAM" new longest.beats --length 281474976710655
+"$PROGRAM" cue longest.beats far --beat 3000000000.1
+"$PROGRAM" cue longest.beats end --at 281474976710655
+"$PROGRAM" fit longest.beats taps --pattern 2+2+2+3 | grep -q 'far .* outside the taps'
+"$PROGRAM" show longest.beats | grep -q 'end  *fixed  *281474976710655 '
