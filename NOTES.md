@@ -17,3 +17,27 @@
 5. When my taps fit two starting beats equally well, I'm asked to mark one. It never guesses.
 6. After a fit, I'm told of every loop that doesn't span whole bars.
 7. My file is never left half changed, and a damaged one is never taken for a good one.
+
+## Other rules
+- A start is scored by how much the pulse changes from beat to beat, squared and added up. Another
+  start ties with the best if it scores no more than twice as much, plus one slip of 5%.
+- A tap is a stray if its pulse is over a third longer, or a quarter shorter, than the median of the
+  seven beats around it. A mark doesn't excuse a stray, and `--allow-strays` doesn't settle a tie.
+- There have to be two taps or more, in order and inside the track. They're all sample numbers or
+  all clock times. Several marks have to be whole bars apart.
+- Between two anchors the pulse is steady, and a beat is rounded down to a whole sample. A clock time
+  is rounded to the nearest sample.
+- The tempo beyond the taps is the average of the 16 beats at that end. The report says "outside the
+  taps" of a cue or a loop that was moved to such a beat.
+- Of two beats that are as near, a cue goes to the earlier. A tied loop's ends move as cues do. If
+  they'd meet, the loop keeps one beat.
+- A fixed loop spans whole bars only if both its ends are exactly on beats. A loop across a change of
+  pattern has to run from bar line to bar line, with no bar cut short.
+- Bar 1 is the first whole bar, and a pickup is bar 0. A change of pattern begins a new bar, and so
+  does a refitted stretch that's out of step with the beats before it.
+- `--keep-before` and `--keep-after` drop the old beat nearest to the end tap if it's within half a
+  beat of it. Where they cut between two anchors, they add anchors to hold the kept beats still.
+- Cues and loops share one set of names, compared byte for byte. A name that's taken is refused, and
+  `new` never overwrites a file.
+- A file holds sample numbers below 2^48, rates below 2^32 and beats of 1 to 255 pulses. Each pulse
+  needs at least one sample. A cue, a beat or a loop's end may be at the very end of the track.
