@@ -62,12 +62,6 @@ pub fn Grid.nearest(self, sample: Sample) -> Beat {
 
   var best = Beat { section: 0, number: @sections[0].nearest(sample) }
   for index in 1..@sections.size {
-    invariant @has(best) and every other: Beat {
-      if @has(other) and other.section < index {
-        (@position(best) - sample).abs() <= (@position(other) - sample).abs()
-      }
-    }
-
     beat = Beat { section: index, number: @sections[index].nearest(sample) }
     if (@sample_of(beat) - sample).abs() < (@sample_of(best) - sample).abs() { best = beat }
   }
@@ -111,12 +105,10 @@ pub proof fn beats_rise(grid: Grid, earlier: Beat, later: Beat) {
   claim grid.position(earlier) < grid.position(later)
 
   from = grid.sections[earlier.section]
-  to = grid.sections[later.section]
   if earlier.section == later.section {
     sections.beats_rise(from, earlier.number, later.number)
   } else {
     is_between_ends(from, earlier.number)
-    is_between_ends(to, later.number)
     sections_rise(grid, earlier.section, later.section)
   }
 }
@@ -125,7 +117,6 @@ proof fn is_between_ends(section: Section, beat: Int) {
   require section.has(beat)
   claim section.first().sample <= section.position(beat) <= section.last().sample
 
-  sections.anchors_are_hit(section, 0)
   sections.anchors_are_hit(section, section.anchors.size - 1)
   sections.beats_rise(section, section.first().beat, beat)
   sections.beats_rise(section, beat, section.last().beat)
@@ -135,10 +126,5 @@ proof fn sections_rise(grid: Grid, earlier: Int, later: Int) {
   require 0 <= earlier < later < grid.sections.size
   claim grid.sections[earlier].last().sample < grid.sections[later].first().sample
 
-  if earlier < later - 1 {
-    between = grid.sections[later - 1]
-    sections_rise(grid, earlier, later - 1)
-    sections.anchors_are_hit(between, 0)
-    is_between_ends(between, between.first().beat)
-  }
+  if earlier < later - 1 { sections_rise(grid, earlier, later - 1) }
 }

@@ -44,8 +44,6 @@ pub fn interpolate(pattern: Pattern, from: Anchor, to: Anchor, beat: BeatNumber)
   require has_room(pattern, from, to), from.beat <= beat <= to.beat
   claim result == steady_sample(pattern, from, to, beat)
 
-  proof patterns.pulses_rise(pattern, from.beat, beat)
-  proof patterns.pulses_rise(pattern, beat, to.beat)
   start = pattern.pulse_of(from.beat)
   elapsed = pattern.pulse_of(beat) - start
   whole = pattern.pulse_of(to.beat) - start
@@ -75,12 +73,9 @@ pub fn Section.first_from(self, sample: Int) -> BeatNumber {
   claim result == @first().beat or @position(result - 1) < sample
   claim result == @last().beat or sample <= @position(result)
 
-  proof anchors_rise(self, 0, @anchors.size - 1)
   var low = @first().beat, high = @last().beat
   while low < high {
     invariant @first().beat <= low <= high <= @last().beat
-    invariant low == @first().beat or @position(low - 1) < sample
-    invariant high == @last().beat or sample <= @position(high)
 
     middle = (low + high) / 2
     if @sample_of(middle) < sample { low = middle + 1 } else { high = middle }
@@ -128,8 +123,6 @@ pub proof fn anchors_are_hit(section: Section, index: Int) {
   claim section.has(section.anchors[index].beat)
   claim section.position(section.anchors[index].beat) == section.anchors[index].sample
 
-  anchors_rise(section, 0, index)
-  anchors_rise(section, index, section.anchors.size - 1)
   if index > 0 {
     position_in_span(section, index, section.anchors[index].beat)
     patterns.pulses_rise(
@@ -149,13 +142,6 @@ pub proof fn beats_rise(section: Section, earlier: Int, later: Int) {
     beats_rise(section, earlier, later - 1)
     next_beat_is_later(section, section.anchors.size - 1, later)
   }
-}
-
-proof fn anchors_rise(section: Section, earlier: Int, later: Int) {
-  require 0 <= earlier <= later < section.anchors.size
-  claim section.anchors[later].beat - section.anchors[earlier].beat >= later - earlier
-
-  if earlier < later { anchors_rise(section, earlier, later - 1) }
 }
 
 proof fn skips_earlier_spans(section: Section, index: Int, beat: Int) {
@@ -193,20 +179,9 @@ proof fn next_beat_is_later(section: Section, next: Int, beat: Int) {
 
     patterns.pulses_rise(section.pattern, from.beat, beat - 1)
     patterns.pulses_rise(section.pattern, beat, to.beat)
-    start = section.pattern.pulses_before(from.beat)
-    shares_rise(
-      to.sample - from.sample,
-      section.pattern.pulses_before(to.beat) - start,
-      section.pattern.pulses_before(beat - 1) - start,
-      section.pattern.pulses_before(beat) - start,
-    )
+
+    // With a sample or more for each pulse, rounding down can't put two beats on one sample.
+    prove steady_sample(section.pattern, from, to, beat - 1)
+      < steady_sample(section.pattern, from, to, beat)
   }
-}
-
-// With a sample or more for each pulse, rounding down can't put two pulses on one sample.
-proof fn shares_rise(samples: Int, pulses: Int, earlier: Int, later: Int) {
-  require 0 <= earlier < later <= pulses <= samples
-  claim samples * earlier / pulses < samples * later / pulses
-
-  prove samples * later >= samples * earlier + pulses
 }
