@@ -2,7 +2,7 @@
 //
 // From the right start, a pulse lasts about as long in each beat as in the one before, however the
 // tempo drifts. From a wrong one, it seems to stretch and shrink in every bar.
-import ./patterns { Pattern }
+import ./patterns { Pattern, Pulses }
 import ./taps { Taps }
 
 pub type Problem =
@@ -79,18 +79,62 @@ fn contenders(pattern: Pattern, tapped: Taps) -> List<Size> {
   found
 }
 
+// One beat, as it was tapped. Pulses are compared in integers, so that the limits are exact.
+data TappedBeat { gap: Gap, pulses: Pulses }
+
+// Whether its pulse is over a third longer than the other's.
+fn TappedBeat.is_far_slower(self, other: TappedBeat) -> Bool {
+  3 * @gap * other.pulses > 4 * other.gap * @pulses
+}
+
+// The samples from one tap to the next, and the pulses that the pattern gives that beat.
+spec fn samples_in(tapped: Taps, index: Int) -> Int {
+  if 0 <= index < tapped.size - 1 { tapped[index + 1].sample - tapped[index].sample } else { 0 }
+}
+
+spec fn pulses_in(pattern: Pattern, beat: Int) -> Int {
+  if beat >= 0 { pattern.pulses[beat % pattern.pulses.size] } else { 0 }
+}
+
+// Whether no beat's pulse is over a third longer than any other's.
+spec fn is_even(pattern: Pattern, tapped: Taps, start: Size) -> Bool {
+  every one in 0..tapped.size - 1 {
+    every other in 0..tapped.size - 1 {
+      3 * samples_in(tapped, one) * pulses_in(pattern, start + other)
+        <= 4 * samples_in(tapped, other) * pulses_in(pattern, start + one)
+    }
+  }
+}
+
 // The first tap whose beat is over a third longer, or a quarter shorter, than the pulse around it
 // calls for. That pulse is a median of seven beats, so it follows even a sudden change of tempo.
 fn first_stray(pattern: Pattern, tapped: Taps, start: Size) -> Size? {
-  pulses = List.filled_by(tapped.size - 1, index => {
-    F64(gap_after(tapped, index)) / F64(pattern.length_of(start + index))
+  // Even taps are never blamed.
+  claim if is_even(pattern, tapped, start) { result is none }
+
+  beats = List.filled_by(tapped.size - 1, index => {
+    TappedBeat { gap: gap_after(tapped, index), pulses: pattern.length_of(start + index) }
   })
 
-  width = min(7, pulses.size)
-  for index, pulse in pulses {
-    from = (index - width / 2).clamp(0, pulses.size - width)
-    usual = pulses[from..from + width].sorted_by(nearby => nearby)[width / 2]
-    if 3.0 * max(pulse, usual) > 4.0 * min(pulse, usual) { return index + 1 }
+  prove every index in 0..beats.size {
+    beats[index].gap == samples_in(tapped, index)
+      and beats[index].pulses == pulses_in(pattern, start + index)
+  }
+
+  prove if is_even(pattern, tapped, start) {
+    every one in 0..beats.size {
+      every other in 0..beats.size { not beats[one].is_far_slower(beats[other]) }
+    }
+  }
+
+  width = min(7, beats.size)
+  median_rank = width / 2  // counting from the quickest
+  for index, beat in beats {
+    from = (index - width / 2).clamp(0, beats.size - width)
+    nearby = beats[from..from + width]
+    is_too_long = nearby.count(other => beat.is_far_slower(other)) > median_rank
+    is_too_short = nearby.count(other => other.is_far_slower(beat)) >= width - median_rank
+    if is_too_long or is_too_short { return index + 1 }
   }
 
   none

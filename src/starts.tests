@@ -1,3 +1,4 @@
+import random
 import ./fixtures { Band, pattern, taps_at }
 
 fn start_of(pulses: Str, samples: [Int], marked_lines: [Int] = []) -> Size {
@@ -86,4 +87,41 @@ test "allowing strays lets a pause through, but settles no tie" {
   expect start_of("2+3", paused) fails :stray_tap(21)
   expect choose(pattern("2+3"), taps_at(paused, each([], [2])), allows_strays: true) == 1
   expect choose(pattern("2+3+2+3"), taps_at(paused), allows_strays: true) fails :tie([2, 4])
+}
+
+test "a beat that's exactly a third longer, or a quarter shorter, isn't a stray" {
+  // In floating point, 3 * (4016 / 5) is more than 4 * (3012 / 5).
+  expect start_of("5", [0, 3012, 6024, 10_040, 13_052]) == 0
+  expect start_of("5", [0, 3012, 6024, 10_041, 13_053]) fails :stray_tap(4)
+  expect start_of("5", [0, 4016, 8032, 11_044, 15_060]) == 0
+  expect start_of("5", [0, 4016, 8032, 11_043, 15_059]) fails :stray_tap(4)
+}
+
+// The test below compares with a slow model, which sorts to find each median. Every beat's length
+// divides 420, so a pulse is a whole number of 420ths of a sample.
+fn plain_stray(lengths: [Int], gaps: [Int], start: Int) -> Int? {
+  pulses = List.filled_by(gaps.size, at => gaps[at] * 420 / lengths[(start + at) % lengths.size])
+  for at, pulse in pulses {
+    around = if at < 3 { pulses.first_items(7) } else { pulses.first_items(at + 4).last_items(7) }
+    median = around.sorted()[around.size / 2]
+    if 3 * pulse > 4 * median or 4 * pulse < 3 * median { return at + 1 }
+  }
+
+  none
+}
+
+type BeatLength = Int where 1 <= it <= 7
+type Lengths = List<BeatLength> where 1 <= it.size <= 4
+
+test "the first stray is the model's" (lengths: Lengths, seed: u64) {
+  bar = pattern(lengths.map(length => "{length}").join("+"))
+  var rng = random.new(seed), samples: List<Int> = [0], gaps = List<Int>()
+  for at in 0..16 {
+    gaps.push(lengths[at % lengths.size] * [8, 9, 9, 10, 11, 12, 12, 13][rng.below(8)])
+    samples.push(gaps.sum())
+    for start in 0..lengths.size {
+      expect first_stray(bar, taps_at(samples), start)
+        == plain_stray(lengths.map(length => Int(length)), gaps, start)
+    }
+  }
 }
