@@ -5,6 +5,8 @@
   (bar 12, beat 3) or its place in the music. The old grid is wrong, so its numbers mean little, and
   the cue goes to the new beat that's nearest in time.
 - **How close is "equally well"?** Taps by hand never tie exactly, so a near tie counts as a tie.
+- **Is it a tie if the taps suit neither start?** If each of the tied starts has a stray, a mark
+  wouldn't help, so the stray is reported first. Once it's mended or allowed, the mark is asked for.
 - **Must a loop of whole bars begin on a bar's first beat?** Here it needn't. One from beat 2 to
   beat 2 of a later bar keeps the dancers in step too.
 - **What is the file's layout?** The spec gives none, so this program defines it, and reads no other.

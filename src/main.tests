@@ -196,6 +196,17 @@ test "a tie asks for a marked first beat, which settles it" with scenarios {
   })
 }
 
+test "a tie with no first beat among the taps asks for more of them" with scenarios {
+  with_map(() => {
+    write_file("few", "0\n400\n800\n")
+    expect_failure(
+      "fit m few --pattern 3+2+2+2+4",
+      3,
+      "the taps fit more than one starting beat equally well. Tap a whole bar or more, and mark a first beat with a * after its time",
+    )
+  })
+}
+
 test "a held beat is accepted on request" with scenarios {
   with_map(() => {
     write_file("held", "0 *\n400\n800\n1200\n2400\n2800\n3200\n")
@@ -212,6 +223,12 @@ test "bad taps are refused by their line" with scenarios {
       "{fit_taps} --first-beat 1",
       1,
       "taps, line 1: this tap is marked as a first beat, but the taps only fit if it isn't",
+    )
+    write_file("taps", karsilama_taps.replace("2000", "2000 *"))
+    expect_failure(
+      "{fit_taps} --first-beat 6",
+      1,
+      "taps, line 6: this mark isn't a whole number of bars after the one on line 3",
     )
     write_file("taps", karsilama_taps.replace("2800\n", ""))
     expect_failure(

@@ -69,6 +69,8 @@ fn contenders(pattern: Pattern, tapped: Taps) -> List<Size> {
     result.has(start) == is_contender(pattern, tapped, start)
   }
 
+  claim every i in 1..result.size { result[i - 1] < result[i] }
+
   scores = List.filled_by(pattern.pulses.size, start => roughness(pattern, tapped, start))
   best = scores.min() else panic("a pattern has a beat")
   var found = List<Size>()
@@ -140,18 +142,42 @@ fn first_stray(pattern: Pattern, tapped: Taps, start: Size) -> Size? {
   none
 }
 
+// Whether the taps have no stray when they're read from this start, or else strays are allowed.
+spec fn is_playable(pattern: Pattern, tapped: Taps, start: Size, allows_strays: Bool) -> Bool {
+  allows_strays or first_stray(pattern, tapped, start) is none
+}
+
 // A missed tap puts all the later ones on the wrong steps. So the one to blame is where the start
 // that holds out longest goes wrong, even if another start suits more of the taps.
 fn stray_tap(pattern: Pattern, tapped: Taps) -> Problem {
+  claim result is :stray_tap(_)
+
   strays = List.filled_by(pattern.pulses.size, start => first_stray(pattern, tapped, start))
   index = strays.filter_map(stray => stray).max() else panic("some start has a stray")
   :stray_tap(tapped[index].line)
 }
 
 fn start_from_taps(pattern: Pattern, tapped: Taps, allows_strays: Bool) -> Size {
-  claim if succeeds { is_clear_winner(pattern, tapped, result) }
+  claim if succeeds {
+    is_clear_winner(pattern, tapped, result) and is_playable(pattern, tapped, result, allows_strays)
+  }
+
+  claim every start in 0..pattern.pulses.size {
+    if is_clear_winner(pattern, tapped, start)
+        and is_playable(pattern, tapped, start, allows_strays) {
+      succeeds
+    }
+  }
+
+  claim (fails :tie(_)) == is_tied(pattern, tapped, allows_strays)
 
   found = contenders(pattern, tapped)
+  prove if found.size > 1 {
+    found[0] != found[1]
+      and is_contender(pattern, tapped, found[0])
+      and is_contender(pattern, tapped, found[1])
+  }
+
   if not allows_strays and found.all(start => first_stray(pattern, tapped, start) is not none) {
     fail stray_tap(pattern, tapped)
   }
@@ -173,14 +199,40 @@ spec fn is_clear_winner(pattern: Pattern, tapped: Taps, start: Size) -> Bool {
   }
 }
 
+// Whether two starts fit about equally well. If all that tie have a stray, then the taps fit none
+// of them, and a mark wouldn't help.
+spec fn is_tied(pattern: Pattern, tapped: Taps, allows_strays: Bool) -> Bool {
+  any start in 0..pattern.pulses.size {
+    is_contender(pattern, tapped, start)
+      and is_playable(pattern, tapped, start, allows_strays)
+      and any other in 0..pattern.pulses.size {
+        other != start and is_contender(pattern, tapped, other)
+      }
+  }
+}
+
 fn start_from_mark(pattern: Pattern, tapped: Taps, mark: Size, allows_strays: Bool) -> Size {
   require mark < tapped.size
   claim if succeeds {
     result < pattern.pulses.size and obeys_marks(pattern, tapped, result)
   }
 
+  claim if succeeds { is_playable(pattern, tapped, result, allows_strays) }
+  claim never fails :tie(_)
+  claim every wanted in 0..pattern.pulses.size {
+    if tapped[mark].is_marked
+        and obeys_marks(pattern, tapped, wanted)
+        and is_playable(pattern, tapped, wanted, allows_strays) {
+      succeeds and result == wanted
+    }
+  }
+
   steps = pattern.pulses.size
   start = (steps - mark % steps) % steps
+  prove every wanted in 0..steps {
+    if (wanted + mark) % steps == 0 { wanted == start }
+  }
+
   for index, tap in tapped {
     if tap.is_marked and (start + index) % steps != 0 {
       fail Problem.marks_disagree(tapped[mark].line, tap.line)
@@ -201,6 +253,20 @@ spec fn obeys_marks(pattern: Pattern, tapped: Taps, start: Size) -> Bool {
   }
 }
 
+// Whether this is the start that the marks call for, or with no mark, the clear winner.
+pub spec fn is_accepted(pattern: Pattern, tapped: Taps, start: Size, allows_strays: Bool) -> Bool {
+  is_playable(pattern, tapped, start, allows_strays)
+    and if tapped.any(tap => tap.is_marked) {
+      start < pattern.pulses.size and obeys_marks(pattern, tapped, start)
+    } else {
+      is_clear_winner(pattern, tapped, start)
+    }
+}
+
+pub spec fn needs_mark(pattern: Pattern, tapped: Taps, allows_strays: Bool) -> Bool {
+  not tapped.any(tap => tap.is_marked) and is_tied(pattern, tapped, allows_strays)
+}
+
 pub fn choose(pattern: Pattern, tapped: Taps, allows_strays: Bool = false) -> Size {
   // Each marked tap begins a bar.
   claim if succeeds {
@@ -214,6 +280,15 @@ pub fn choose(pattern: Pattern, tapped: Taps, allows_strays: Bool = false) -> Si
         or roughness(pattern, tapped, other) > 2 * roughness(pattern, tapped, result) + slip
     }
   }
+
+  // A start that's marked, or that wins clearly, is accepted unless it has a stray. No other is.
+  claim if succeeds { is_accepted(pattern, tapped, result, allows_strays) }
+  claim every start in 0..pattern.pulses.size {
+    if is_accepted(pattern, tapped, start, allows_strays) { succeeds and result == start }
+  }
+
+  // It asks for a mark whenever one is needed, and at no other time.
+  claim (fails :tie(_)) == needs_mark(pattern, tapped, allows_strays)
 
   mark = tapped.find_where(tap => tap.is_marked)
     else return start_from_taps(pattern, tapped, allows_strays)

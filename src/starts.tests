@@ -52,6 +52,15 @@ test "taps that never reach the long beat need a mark" {
   expect start_of("2+2+2+3", [0, 200, 400], [1]) == 0
 }
 
+test "marking a line that a tie suggests settles it" (dance: Dance, step: u8, seed: u64) {
+  doubled = "{dance.pulses}+{dance.pulses}"
+  samples = Band { pulses: dance.pulses, start: step, jitter: 200, seed }.tapped()
+  expect start_of(doubled, samples) fails :tie(lines) and lines.size == 2 and lines.all(line => {
+    (Int(step) + line - 1) % pattern(dance.pulses).pulses.size == 0
+      and (start_of(doubled, samples, [line]) + line - 1) % pattern(doubled).pulses.size == 0
+  })
+}
+
 test "a near tie is a tie" {
   // These lean toward the long beat coming first, but by less than a hand can tell.
   expect start_of("9+10", [0, 1005, 2000, 3005, 4000]) fails :tie([1, 2])
@@ -86,6 +95,7 @@ test "allowing strays lets a pause through, but settles no tie" {
   paused = steady[..20] + steady[20..].map(sample => sample + 30_000)
   expect start_of("2+3", paused) fails :stray_tap(21)
   expect choose(pattern("2+3"), taps_at(paused, each([], [2])), allows_strays: true) == 1
+  expect start_of("2+3+2+3", paused, each([], [2])) fails :stray_tap(21)
   expect choose(pattern("2+3+2+3"), taps_at(paused), allows_strays: true) fails :tie([2, 4])
 }
 
