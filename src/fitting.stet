@@ -1,6 +1,6 @@
 // Turns taps into a section.
 import ./patterns { Pattern }
-import ./sections { Anchor, Sample, Section }
+import ./sections { Anchor, Played, Sample, Section }
 import ./starts
 import ./taps { Taps }
 import ./tempos { Tempo }
@@ -17,8 +17,46 @@ pub type Fit {
   closing: Tempo,
 }
 
+// Whether there's one beat for each tap, within the tolerance of it and on the pattern's next step.
+// The first and the last are exactly on their taps.
+pub spec fn follows_taps(
+  beats: [Played],
+  pattern: Pattern,
+  tapped: Taps,
+  start: Int,
+  tolerance: Int,
+) -> Bool {
+  beats.size == tapped.size
+    and beats[0].sample == tapped[0].sample
+    and beats[beats.size - 1].sample == tapped[tapped.size - 1].sample
+    and every i in 0..tapped.size {
+      (beats[i].sample - tapped[i].sample).abs() <= tolerance
+        and beats[i].pattern == pattern
+        and beats[i].step == (start + i) % pattern.pulses.size
+    }
+}
+
+// Whether the start is the right one, and leaves each pulse between the taps a sample.
+pub spec fn can_fit(pattern: Pattern, tapped: Taps, start: Size, allows_strays: Bool) -> Bool {
+  starts.is_accepted(pattern, tapped, start, allows_strays) and every i in 1..tapped.size {
+    pattern.pulses[(start + i - 1) % pattern.pulses.size] <= tapped[i].sample - tapped[i - 1].sample
+  }
+}
+
 // Every anchor is a tap, and every other tap is within `tolerance` samples of its beat.
 pub fn fit(pattern: Pattern, tapped: Taps, tolerance: Sample, allows_strays: Bool = false) -> Fit {
+  claim if succeeds {
+    start = result.section.first().beat
+    starts.is_accepted(pattern, tapped, start, allows_strays)
+      and follows_taps(result.section.played(), pattern, tapped, start, tolerance)
+  }
+
+  claim every start in 0..pattern.pulses.size {
+    if can_fit(pattern, tapped, start, allows_strays) { succeeds }
+  }
+
+  claim (fails starts.Problem(:tie(_))) == starts.needs_mark(pattern, tapped, allows_strays)
+
   start = starts.choose(pattern, tapped, allows_strays)
   points = List.filled_by(tapped.size, index => Anchor {
     beat: start + index,
@@ -31,10 +69,21 @@ pub fn fit(pattern: Pattern, tapped: Taps, tolerance: Sample, allows_strays: Boo
     }
   }
 
+  section = Section.of(pattern, thin(pattern, points, tolerance)) else panic("the taps have room")
+  proof sections.anchors_are_hit(section, 0)
+  proof sections.anchors_are_hit(section, section.anchors.size - 1)
+  prove every i in 0..points.size {
+    (section.position(start + i) - points[i].sample).abs() <= tolerance
+  } by {
+    next = section.span_of(start + i)
+    sections.span_decides(section, next, start + i)
+    prove passes_near(pattern, section.anchors[next - 1], section.anchors[next], points, tolerance)
+  }
+
   last = points.size - 1
   reach = min(edge_beats, last)
   Fit {
-    section: Section.of(pattern, thin(pattern, points, tolerance)) else panic("the taps have room"),
+    section,
     opening: Tempo.between(pattern, points[0], points[reach]),
     closing: Tempo.between(pattern, points[last - reach], points[last]),
   }
@@ -48,16 +97,49 @@ pub fn Fit.extended_forward(self, end: Sample) -> Fit {
   Fit { ..self, section: tempos.extend_forward(@section, @closing, end) }
 }
 
+// Whether a steady pulse between two anchors is within the tolerance of each point between them.
+pub spec fn passes_near(
+  pattern: Pattern,
+  from: Anchor,
+  to: Anchor,
+  points: [Anchor],
+  tolerance: Int,
+) -> Bool {
+  every point in points {
+    if from.beat <= point.beat <= to.beat {
+      (sections.steady_sample(pattern, from, to, point.beat) - point.sample).abs() <= tolerance
+    }
+  }
+}
+
 // Picks anchors from among the points, with both ends, so that a steady pulse between them passes
 // within `tolerance` of the rest. That follows the band's tempo, and evens out the hand's wobble.
 pub fn thin(pattern: Pattern, points: [Anchor], tolerance: Sample) -> List<Anchor> {
   require points.size >= 1
+  proved require every i in 0..points.size { points[i].beat == points[0].beat + i }
+  claim result.size >= 1
+    and result[0] == points[0]
+    and result[result.size - 1] == points[points.size - 1]
+  claim every i in 1..result.size {
+    passes_near(pattern, result[i - 1], result[i], points, tolerance)
+  }
 
   var anchors: List<Anchor> = [points[0]], from = 0
   while from < points.size - 1 {
+    invariant 0 <= from < points.size and anchors.size >= 1
+    invariant anchors[0] == points[0] and anchors[anchors.size - 1] == points[from]
+    invariant every i in 1..anchors.size {
+      passes_near(pattern, anchors[i - 1], anchors[i], points, tolerance)
+    }
+
+    proof sections.span_ends_are_hit(pattern, points[from], points[from + 1])
+
     // Strides double while they fit, and then halve, so a long steady span isn't quadratic.
     var to = from + 1, stride = 1
     while stride > 0 and to < points.size - 1 {
+      invariant from < to < points.size
+      invariant passes_near(pattern, points[from], points[to], points, tolerance)
+
       further = min(to + stride, points.size - 1)
       if is_steady(pattern, points[from..=further], tolerance) {
         to = further
@@ -75,6 +157,10 @@ pub fn thin(pattern: Pattern, points: [Anchor], tolerance: Sample) -> List<Ancho
 }
 
 fn is_steady(pattern: Pattern, points: [Anchor], tolerance: Sample) -> Bool {
+  claim if result {
+    passes_near(pattern, points[0], points[points.size - 1], points, tolerance)
+  }
+
   from = points[0]
   to = points[points.size - 1]
   points.all(point => {

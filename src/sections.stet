@@ -50,7 +50,7 @@ pub fn interpolate(pattern: Pattern, from: Anchor, to: Anchor, beat: BeatNumber)
   from.sample + Int(i128(to.sample - from.sample) * elapsed / whole)
 }
 
-spec fn steady_sample(pattern: Pattern, from: Anchor, to: Anchor, beat: Int) -> Int {
+pub spec fn steady_sample(pattern: Pattern, from: Anchor, to: Anchor, beat: Int) -> Int {
   start = pattern.pulses_before(from.beat)
   whole = pattern.pulses_before(to.beat) - start
   if whole <= 0 { return from.sample }
@@ -117,6 +117,37 @@ spec fn position_from(section: Section, index: Int, beat: Int) -> Int {
   steady_sample(section.pattern, section.anchors[index], next, beat)
 }
 
+// A beat as the dancers hear it, whatever its number and whichever anchors put it there.
+pub spec data Played { sample: Int, pattern: Pattern, step: Int }
+
+// All of its beats, in order.
+pub spec fn Section.played(self) -> [Played] {
+  opaque
+
+  claim result.size == @last().beat - @first().beat + 1 and result.size >= 1
+  claim every i in 0..result.size {
+    result[i].sample == @position(@first().beat + i)
+      and result[i].pattern == @pattern
+      and result[i].step == (@first().beat + i) % @pattern.pulses.size
+  }
+
+  anchors_are_hit(self, @anchors.size - 1)
+  range_list(@first().beat, @last().beat + 1).map(beat => {
+    Played { sample: @position(beat), pattern: @pattern, step: beat % @pattern.pulses.size }
+  })
+}
+
+// The index of an anchor that ends a span with this beat in it.
+pub spec fn Section.span_of(self, beat: Int) -> Int {
+  opaque
+
+  claim if @anchors.size >= 2 and @has(beat) {
+    1 <= result < @anchors.size and @anchors[result - 1].beat <= beat <= @anchors[result].beat
+  }
+
+  max(1, @anchors.find_where(anchor => beat <= anchor.beat) else 0)
+}
+
 // Every anchor is hit exactly.
 pub proof fn anchors_are_hit(section: Section, index: Int) {
   require 0 <= index < section.anchors.size
@@ -141,6 +172,30 @@ pub proof fn beats_rise(section: Section, earlier: Int, later: Int) {
   if earlier < later {
     beats_rise(section, earlier, later - 1)
     next_beat_is_later(section, section.anchors.size - 1, later)
+  }
+}
+
+// A steady pulse starts and ends on its anchors.
+pub proof fn span_ends_are_hit(pattern: Pattern, from: Anchor, to: Anchor) {
+  require from.beat < to.beat
+  claim steady_sample(pattern, from, to, from.beat) == from.sample
+  claim steady_sample(pattern, from, to, to.beat) == to.sample
+
+  patterns.pulses_rise(pattern, from.beat, to.beat)
+}
+
+// The two anchors around a beat are all that decide where it is.
+pub proof fn span_decides(section: Section, next: Int, beat: Int) {
+  require 1 <= next < section.anchors.size
+  require section.anchors[next - 1].beat <= beat <= section.anchors[next].beat
+  claim section.position(beat)
+    == steady_sample(section.pattern, section.anchors[next - 1], section.anchors[next], beat)
+
+  if beat == section.anchors[next - 1].beat {
+    anchors_are_hit(section, next - 1)
+    span_ends_are_hit(section.pattern, section.anchors[next - 1], section.anchors[next])
+  } else {
+    position_in_span(section, next, beat)
   }
 }
 
