@@ -73,6 +73,24 @@ pub proof fn pulses_rise(pattern: Pattern, earlier: Int, later: Int) {
   if earlier < later { pulses_rise(pattern, earlier, later - 1) }
 }
 
+// Renumbering beats by whole bars keeps their steps.
+pub proof fn bars_keep_steps(pattern: Pattern, beat: Int, shift: Int) {
+  require beat >= 0, beat + shift >= 0, shift % pattern.pulses.size == 0
+  claim (beat + shift) % pattern.pulses.size == beat % pattern.pulses.size
+}
+
+// So it keeps the pulses between them too.
+pub proof fn bars_keep_pulses(pattern: Pattern, earlier: Int, later: Int, shift: Int) {
+  require 0 <= earlier <= later, earlier + shift >= 0, shift % pattern.pulses.size == 0
+  claim pattern.pulses_before(later + shift) - pattern.pulses_before(earlier + shift)
+    == pattern.pulses_before(later) - pattern.pulses_before(earlier)
+
+  if earlier < later {
+    bars_keep_pulses(pattern, earlier, later - 1, shift)
+    bars_keep_steps(pattern, later - 1, shift)
+  }
+}
+
 // The beat that a pulse is part of.
 pub fn Pattern.beat_at(self, pulse: BeatNumber) -> BeatNumber {
   bar_pulses = @pulses.sum()

@@ -199,6 +199,57 @@ pub proof fn span_decides(section: Section, next: Int, beat: Int) {
   }
 }
 
+// Whether one section has all of another's anchors in a row, from the index `at`. They may be
+// renumbered by whole bars.
+pub spec fn Section.has_anchors_of(self, inner: Section, at: Int, shift: Int) -> Bool {
+  @pattern == inner.pattern
+    and shift % @pattern.pulses.size == 0
+    and 0 <= at <= @anchors.size - inner.anchors.size
+    and every i in 0..inner.anchors.size {
+      @anchors[at + i].beat == inner.anchors[i].beat + shift
+        and @anchors[at + i].sample == inner.anchors[i].sample
+    }
+}
+
+// It then has that section's beats too.
+pub proof fn anchors_keep_beats(outer: Section, inner: Section, at: Int, shift: Int) {
+  require outer.has_anchors_of(inner, at, shift)
+  claim {
+    from = inner.first().beat + shift - outer.first().beat
+    0 <= from <= outer.played().size - inner.played().size
+      and outer.played()[from..from + inner.played().size] == inner.played()
+  }
+
+  anchors_are_hit(outer, at)
+  anchors_are_hit(outer, at + inner.anchors.size - 1)
+  from = inner.first().beat + shift - outer.first().beat
+  prove every i in 0..inner.played().size { outer.played()[from + i] == inner.played()[i] } by {
+    anchors_keep_beat(outer, inner, at, shift, inner.first().beat + i)
+    patterns.bars_keep_steps(inner.pattern, inner.first().beat + i, shift)
+  }
+}
+
+proof fn anchors_keep_beat(outer: Section, inner: Section, at: Int, shift: Int, beat: Int) {
+  require outer.has_anchors_of(inner, at, shift), inner.has(beat)
+  claim outer.position(beat + shift) == inner.position(beat)
+
+  if inner.anchors.size == 1 {
+    anchors_are_hit(inner, 0)
+    anchors_are_hit(outer, at)
+  } else {
+    next = inner.span_of(beat)
+    span_decides(inner, next, beat)
+    span_decides(outer, at + next, beat + shift)
+    patterns.bars_keep_pulses(inner.pattern, inner.anchors[next - 1].beat, beat, shift)
+    patterns.bars_keep_pulses(
+      inner.pattern,
+      inner.anchors[next - 1].beat,
+      inner.anchors[next].beat,
+      shift,
+    )
+  }
+}
+
 proof fn skips_earlier_spans(section: Section, index: Int, beat: Int) {
   require 0 <= index < section.anchors.size, section.anchors[index].beat < beat
   claim section.position(beat) == position_from(section, index, beat)

@@ -36,6 +36,9 @@ fn Tempo.samples_for(self, pulses: Int) -> Int { Int(i128(pulses) * @samples / @
 pub fn extend_forward(section: Section, tempo: Tempo, end: Sample) -> Section {
   require section.last().sample <= end
 
+  // The beats that it had don't move or change step.
+  claim section.played().is_prefix_of(result.played())
+
   pattern = section.pattern
   last = section.last()
   pulse = pattern.pulse_of(last.beat)
@@ -43,11 +46,20 @@ pub fn extend_forward(section: Section, tempo: Tempo, end: Sample) -> Section {
   if beat == last.beat { return section }
 
   anchor = Anchor { beat, sample: last.sample + tempo.samples_for(pattern.pulse_of(beat) - pulse) }
-  Section.of(pattern, section.anchors + [anchor]) else panic("a tempo leaves each pulse a sample")
+  longer =
+    Section.of(pattern, section.anchors + [anchor]) else panic("a tempo leaves each pulse a sample")
+  proof sections.anchors_keep_beats(longer, section, 0, 0)
+  longer
 }
 
 // Adds all the beats that fit before the section's first, back to the start of the track.
 pub fn extend_backward(section: Section, tempo: Tempo) -> Section {
+  // The beats that it had don't move or change step.
+  claim {
+    added = result.played().size - section.played().size
+    added >= 0 and result.played()[added..] == section.played()
+  }
+
   pattern = section.pattern
   room = tempo.pulses_in(section.first().sample)
 
@@ -60,7 +72,9 @@ pub fn extend_backward(section: Section, tempo: Tempo) -> Section {
   if beat == first.beat { return section }
 
   anchor = Anchor { beat, sample: first.sample - tempo.samples_for(pulse - pattern.pulse_of(beat)) }
-  Section.of(pattern, [anchor] + shifted) else panic("a tempo leaves each pulse a sample")
+  longer = Section.of(pattern, [anchor] + shifted) else panic("a tempo leaves each pulse a sample")
+  proof sections.anchors_keep_beats(longer, section, 1, shift)
+  longer
 }
 
 // Four equal beats to the bar, from `first` to `end`, as most programs would guess.
