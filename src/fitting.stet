@@ -120,6 +120,7 @@ pub fn thin(pattern: Pattern, points: [Anchor], tolerance: Sample) -> List<Ancho
   claim result.size >= 1
     and result[0] == points[0]
     and result[result.size - 1] == points[points.size - 1]
+  claim every anchor in result { points.has(anchor) }
   claim every i in 1..result.size {
     passes_near(pattern, result[i - 1], result[i], points, tolerance)
   }
@@ -128,6 +129,7 @@ pub fn thin(pattern: Pattern, points: [Anchor], tolerance: Sample) -> List<Ancho
   while from < points.size - 1 {
     invariant 0 <= from < points.size and anchors.size >= 1
     invariant anchors[0] == points[0] and anchors[anchors.size - 1] == points[from]
+    invariant every anchor in anchors { points.has(anchor) }
     invariant every i in 1..anchors.size {
       passes_near(pattern, anchors[i - 1], anchors[i], points, tolerance)
     }

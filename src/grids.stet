@@ -1,7 +1,7 @@
 // All the beats of a track. A medley has a section for each of its dances.
 import bytes { Bytes }
 import ./patterns { BeatNumber }
-import ./sections { Sample, Section }
+import ./sections { Played, Sample, Section }
 
 // One of a grid's beats. It means nothing in another grid.
 pub data Beat { section: Size, number: BeatNumber }
@@ -46,6 +46,11 @@ pub fn Grid.sample_of(self, beat: Beat) -> Sample {
 pub spec fn Grid.position(self, beat: Beat) -> Int {
   if @has(beat) { @sections[beat.section].position(beat.number) } else { 0 }
 }
+
+pub spec fn played_in(parts: [Section]) -> [Played] { parts.flat_map(part => part.played()) }
+
+// All of its beats, in order.
+pub spec fn Grid.played(self) -> [Played] { played_in(@sections) }
 
 // Whether this is one of the grid's beats, and no other is nearer to the sample.
 pub spec fn Grid.is_nearest(self, beat: Beat, sample: Int) -> Bool {

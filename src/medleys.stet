@@ -1,8 +1,10 @@
 // Puts a new section into a grid, so that one dance of a medley can be fitted without the others.
+part proofs/medleys
+
 import ./fitting
-import ./grids { Grid }
+import ./grids { Grid, played_in }
 import ./patterns { BeatNumber }
-import ./sections { Anchor, Sample, Section }
+import ./sections { Anchor, Sample, Section, between }
 
 // The old beats that are kept are those before the new section, or after it, or both. They stay on
 // exactly the same samples. `section` needs two beats.
@@ -35,9 +37,18 @@ fn stand_in(grid: Grid, sample: Sample, beat_length: Int) -> Sample {
 
 // The beats that are on the samples from `low` to `high`.
 fn beats_between(grid: Grid, low: Int, high: Int) -> List<Section> {
+  claim played_in(result) == between(grid.played(), low, high)
+
   var parts = List<Section>()
-  for section in grid.sections {
-    if section.last().sample < low or section.first().sample > high { continue }
+  for index, section in grid.sections {
+    invariant played_in(parts) == between(played_in(grid.sections[..index]), low, high)
+
+    proof between_next(grid.sections, index, low, high)
+    proof sections.played_rise(section)
+    if section.last().sample < low or section.first().sample > high {
+      proof filter_none(section.played(), beat => low <= beat.sample <= high)
+      continue
+    }
 
     first = section.first_from(low)
     last = if section.last().sample <= high {
@@ -46,6 +57,7 @@ fn beats_between(grid: Grid, low: Int, high: Int) -> List<Section> {
       section.first_from(high + 1) - 1
     }
 
+    proof between_is_run(section, low, high, first, last)
     if first <= last { parts.push(cut(section, first, last)) }
   }
 
@@ -53,28 +65,55 @@ fn beats_between(grid: Grid, low: Int, high: Int) -> List<Section> {
 }
 
 fn cut(section: Section, first: BeatNumber, last: BeatNumber) -> Section {
-  inner = section.anchors.filter(anchor => first <= anchor.beat <= last)
-  anchors = if inner.is_empty() {
+  require section.has(first), section.has(last), first <= last
+  claim result.played()
+    == section.played()[first - section.first().beat..=last - section.first().beat]
+
+  from = section.anchors.partition_point(anchor => anchor.beat < first)
+  to = section.anchors.partition_point(anchor => anchor.beat <= last)
+  anchors = if from >= to {
     exact_anchors(section, first, last)
   } else {
+    inner = section.anchors[from..to]
     head = exact_anchors(section, first, inner[0].beat)
     tail = exact_anchors(section, inner[inner.size - 1].beat, last)
+    proof own_anchors_retrace(section, from, to)
+    proof retracings_join(section, head, inner, tail)
     head[..head.size - 1] + inner + tail[1..]
   }
 
-  Section.of(section.pattern, anchors) else panic("a section's beats have room")
+  piece = Section.of(section.pattern, anchors) else panic("a section's beats have room")
+  proof retracing_keeps_beats(section, piece)
+  piece
 }
 
 // A span that's cut short rounds differently, so it may need more anchors to keep its beats still.
 fn exact_anchors(section: Section, first: BeatNumber, last: BeatNumber) -> List<Anchor> {
+  require section.has(first), section.has(last), first <= last
+  claim retraces(section, result)
+    and result[0].beat == first
+    and result[result.size - 1].beat == last
+
   points = List.filled_by(last - first + 1, index => {
     Anchor { beat: first + index, sample: section.sample_of(first + index) }
   })
 
-  fitting.thin(section.pattern, points, 0)
+  anchors = fitting.thin(section.pattern, points, 0)
+  prove every i in 1..anchors.size { retraces_span(section, anchors[i - 1], anchors[i]) } by {
+    prove every beat in anchors[i - 1].beat..=anchors[i].beat {
+      sections.steady_sample(section.pattern, anchors[i - 1], anchors[i], beat)
+        == section.position(beat)
+    } by {
+      prove points[beat - first].beat == beat
+    }
+  }
+
+  anchors
 }
 
 fn add_joined(edit parts: List<Section>, section: Section) {
+  claim played_in(parts) == played_in(old parts) + section.played()
+
   if parts.last() is some(earlier) and joined(earlier, section) is some(both) {
     parts[parts.size - 1] = both
   } else {
@@ -85,13 +124,24 @@ fn add_joined(edit parts: List<Section>, section: Section) {
 // Two sections become one if the later goes on with the next step of the same pattern, so that the
 // bar that they share is counted once.
 fn joined(earlier: Section, later: Section) -> Section? {
+  claim if result is some(both) { both.played() == earlier.played() + later.played() }
+
   shift = earlier.last().beat + 1 - later.first().beat
   if earlier.pattern != later.pattern or shift % later.pattern.beats_per_bar() != 0 { return none }
 
   var anchors = copy earlier.anchors
-  for anchor in later.anchors {
+  for index, anchor in later.anchors {
+    invariant anchors.size == earlier.anchors.size + index and earlier.anchors.is_prefix_of(anchors)
+    invariant every i in 0..index {
+      anchors[earlier.anchors.size + i].beat == later.anchors[i].beat + shift
+        and anchors[earlier.anchors.size + i].sample == later.anchors[i].sample
+    }
+
     anchors.push(Anchor { ..anchor, beat: try BeatNumber.of(anchor.beat + shift) })
   }
 
-  Section.of(earlier.pattern, anchors)
+  both = try Section.of(earlier.pattern, anchors)
+  proof sections.anchors_keep_beats(both, earlier, 0, 0)
+  proof sections.anchors_keep_beats(both, later, earlier.anchors.size, shift)
+  both
 }

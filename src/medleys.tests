@@ -31,6 +31,11 @@ test "a stretch that's tapped again in step stays part of its dance" {
   expect samples_of(spliced).first_items(8) == [0, 300, 500, 710, 910, 1210, 1410, 1600]
 }
 
+test "a cut that has none of the old anchors keeps its beats still" {
+  uneven = section("2+2+2+3", [(1, 100), (18, 1001)])
+  expect beats_of([cut(uneven, 4, 15)]) == beats_of([uneven])[3..15]
+}
+
 type Position = Int where 0 <= it <= 3000
 
 test "the beats that are kept don't move or change step" (

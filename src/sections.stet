@@ -120,6 +120,23 @@ spec fn position_from(section: Section, index: Int, beat: Int) -> Int {
 // A beat as the dancers hear it, whatever its number and whichever anchors put it there.
 pub spec data Played { sample: Int, pattern: Pattern, step: Int }
 
+pub spec fn between(beats: [Played], low: Int, high: Int) -> [Played] {
+  beats.filter(beat => low <= beat.sample <= high)
+}
+
+pub proof fn between_is_slice(beats: [Played], low: Int, high: Int, from: Int, to: Int) {
+  require 0 <= from <= to <= beats.size
+  require every i in 0..beats.size { (low <= beats[i].sample <= high) == (from <= i < to) }
+  claim between(beats, low, high) == beats[from..to]
+
+  filter_none(beats[..from], beat => low <= beat.sample <= high)
+  filter_all(beats[from..to], beat => low <= beat.sample <= high)
+  filter_none(beats[to..], beat => low <= beat.sample <= high)
+  filter_join(beats[..from], beats[from..to], beat => low <= beat.sample <= high)
+  filter_join(beats[..from] + beats[from..to], beats[to..], beat => low <= beat.sample <= high)
+  prove beats == beats[..from] + beats[from..to] + beats[to..]
+}
+
 // All of its beats, in order.
 pub spec fn Section.played(self) -> [Played] {
   opaque
@@ -135,6 +152,26 @@ pub spec fn Section.played(self) -> [Played] {
   range_list(@first().beat, @last().beat + 1).map(beat => {
     Played { sample: @position(beat), pattern: @pattern, step: beat % @pattern.pulses.size }
   })
+}
+
+// Its beats are on rising samples, from the first anchor's to the last's.
+pub proof fn played_rise(section: Section) {
+  claim section.played()[0].sample == section.first().sample
+  claim section.played()[section.played().size - 1].sample == section.last().sample
+  claim every later in 0..section.played().size {
+    every earlier in 0..later {
+      section.played()[earlier].sample < section.played()[later].sample
+    }
+  } by {
+    beats_rise(section, section.first().beat + earlier, section.first().beat + later)
+  }
+
+  claim every beat in section.played() {
+    section.first().sample <= beat.sample <= section.last().sample
+  }
+
+  anchors_are_hit(section, 0)
+  anchors_are_hit(section, section.anchors.size - 1)
 }
 
 // The index of an anchor that ends a span with this beat in it.

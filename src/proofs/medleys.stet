@@ -1,0 +1,116 @@
+// Why cutting and joining sections leaves their beats where they were.
+part of medleys
+
+// Whether a steady pulse between two anchors puts each beat just where the section does.
+spec fn retraces_span(section: Section, from: Anchor, to: Anchor) -> Bool {
+  every beat in from.beat..=to.beat {
+    sections.steady_sample(section.pattern, from, to, beat) == section.position(beat)
+  }
+}
+
+// Whether these anchors would put their beats just where the section does.
+spec fn retraces(section: Section, anchors: [Anchor]) -> Bool {
+  anchors.size >= 1
+    and (every anchor in anchors {
+      section.has(anchor.beat) and anchor.sample == section.position(anchor.beat)
+    })
+    and every i in 1..anchors.size { retraces_span(section, anchors[i - 1], anchors[i]) }
+}
+
+proof fn own_anchors_retrace(section: Section, from: Int, to: Int) {
+  require 0 <= from < to <= section.anchors.size
+  claim retraces(section, section.anchors[from..to])
+
+  anchors = section.anchors
+  prove every i in from..to {
+    section.has(anchors[i].beat) and anchors[i].sample == section.position(anchors[i].beat)
+  } by {
+    sections.anchors_are_hit(section, i)
+  }
+
+  prove every i in from + 1..to { retraces_span(section, anchors[i - 1], anchors[i]) } by {
+    prove every beat in anchors[i - 1].beat..=anchors[i].beat {
+      sections.steady_sample(section.pattern, anchors[i - 1], anchors[i], beat)
+        == section.position(beat)
+    } by {
+      sections.span_decides(section, i, beat)
+    }
+  }
+}
+
+proof fn retracings_join(section: Section, head: [Anchor], inner: [Anchor], tail: [Anchor]) {
+  require retraces(section, head), retraces(section, inner), retraces(section, tail)
+  require head[head.size - 1].beat == inner[0].beat, inner[inner.size - 1].beat == tail[0].beat
+  claim retraces(section, head[..head.size - 1] + inner + tail[1..])
+
+  prove head[head.size - 1] == inner[0] and inner[inner.size - 1] == tail[0]
+}
+
+proof fn retracing_keeps_beats(section: Section, piece: Section) {
+  require piece.pattern == section.pattern, retraces(section, piece.anchors)
+  claim {
+    from = piece.first().beat - section.first().beat
+    piece.played() == section.played()[from..from + piece.played().size]
+  }
+
+  prove every beat in piece.first().beat..=piece.last().beat {
+    piece.position(beat) == section.position(beat)
+  } by {
+    if piece.anchors.size == 1 {
+      sections.anchors_are_hit(piece, 0)
+    } else {
+      next = piece.span_of(beat)
+      sections.span_decides(piece, next, beat)
+      prove retraces_span(section, piece.anchors[next - 1], piece.anchors[next])
+    }
+  }
+}
+
+proof fn between_next(parts: [Section], index: Int, low: Int, high: Int) {
+  require 0 <= index < parts.size
+  claim between(played_in(parts[..index + 1]), low, high)
+    == between(played_in(parts[..index]), low, high) + between(parts[index].played(), low, high)
+
+  prove played_in(parts[..index + 1]) == played_in(parts[..index]) + parts[index].played()
+
+  filter_join(played_in(parts[..index]), parts[index].played(), beat => low <= beat.sample <= high)
+}
+
+// Beats rise, so those on the samples from `low` to `high` are in one run, which may be empty.
+proof fn between_is_run(section: Section, low: Int, high: Int, first: Int, last: Int) {
+  require section.has(first), section.first().beat - 1 <= last <= section.last().beat
+  require low <= section.position(first),
+    first == section.first().beat or section.position(first - 1) < low
+  require last < section.first().beat or section.position(last) <= high
+  require last == section.last().beat or high < section.position(last + 1)
+  claim between(section.played(), low, high)
+    == if first <= last {
+      section.played()[first - section.first().beat..=last - section.first().beat]
+    } else {
+      []
+    }
+
+  beats = section.played()
+  from = first - section.first().beat
+  to = last + 1 - section.first().beat
+  prove every i in 0..beats.size { (low <= beats[i].sample <= high) == (from <= i < to) } by {
+    beat = section.first().beat + i
+    if beat < first {
+      sections.beats_rise(section, beat, first - 1)
+    } else {
+      sections.beats_rise(section, first, beat)
+    }
+
+    if beat <= last {
+      sections.beats_rise(section, beat, last)
+    } else {
+      sections.beats_rise(section, last + 1, beat)
+    }
+  }
+
+  if from < to {
+    sections.between_is_slice(beats, low, high, from, to)
+  } else {
+    filter_none(beats, beat => low <= beat.sample <= high)
+  }
+}
