@@ -18,6 +18,8 @@ fn follows(earlier: Section, later: Section) -> Bool {
 
 // Returns none if there are no sections, or they overlap.
 pub fn Grid.of(take parts: List<Section>) -> Grid? {
+  claim if result is some(grid) { grid.sections == old parts }
+
   if parts.is_empty() { return none }
   for i in 1..parts.size {
     if not follows(parts[i - 1], parts[i]) { return none }
@@ -115,6 +117,33 @@ pub proof fn beats_rise(grid: Grid, earlier: Beat, later: Beat) {
   } else {
     is_between_ends(from, earlier.number)
     sections_rise(grid, earlier.section, later.section)
+  }
+}
+
+// What's played is the grid's own beats, so it's inside the grid.
+pub proof fn played_are_beats(grid: Grid) {
+  claim every played in grid.played() {
+    0 <= played.sample <= grid.last_sample()
+      and any beat: Beat { grid.has(beat) and grid.position(beat) == played.sample }
+  }
+
+  prove every index in 0..grid.sections.size {
+    every i in 0..grid.sections[index].played().size {
+      0 <= grid.sections[index].played()[i].sample <= grid.last_sample() and any beat: Beat {
+        grid.has(beat) and grid.position(beat) == grid.sections[index].played()[i].sample
+      }
+    }
+  } by {
+    found = Beat { section: index, number: grid.sections[index].first().beat + i }
+    prove grid.has(found) and grid.position(found) == grid.sections[index].played()[i].sample
+    is_between_ends(grid.sections[index], found.number)
+    if index < grid.sections.size - 1 {
+      sections_rise(grid, index, grid.sections.size - 1)
+      is_between_ends(
+        grid.sections[grid.sections.size - 1],
+        grid.sections[grid.sections.size - 1].first().beat,
+      )
+    }
   }
 }
 

@@ -4,33 +4,83 @@ part proofs/medleys
 import ./fitting
 import ./grids { Grid, played_in }
 import ./patterns { BeatNumber }
-import ./sections { Anchor, Sample, Section, between }
+import ./sections { Anchor, Played, Sample, Section, between, earlier_than, later_than }
+
+// Whether `now` has the same beats as `was`, on the same samples and steps. It may lack one that's
+// less than half a beat from the new beat on `edge`.
+pub spec fn are_kept(was: [Played], now: [Played], edge: Int, beat_length: Int) -> Bool {
+  any dropped: Sample {
+    2 * (dropped - edge).abs() < beat_length and now == was.filter(beat => beat.sample != dropped)
+  }
+}
 
 // The old beats that are kept are those before the new section, or after it, or both. They stay on
 // exactly the same samples. `section` needs two beats.
 pub fn splice(old_grid: Grid, section: Section, keeps_before: Bool, keeps_after: Bool) -> Grid {
+  spec new = section.played()
+  claim between(result.played(), section.first().sample, section.last().sample) == new
+  claim {
+    was = earlier_than(old_grid.played(), section.first().sample)
+    now = earlier_than(result.played(), section.first().sample)
+    if keeps_before {
+      new.size >= 2 and are_kept(was, now, new[0].sample, new[1].sample - new[0].sample)
+    } else {
+      now.is_empty()
+    }
+  }
+
+  claim {
+    was = later_than(old_grid.played(), section.last().sample)
+    now = later_than(result.played(), section.last().sample)
+    end = new.size - 1
+    if keeps_after {
+      new.size >= 2 and are_kept(was, now, new[end].sample, new[end].sample - new[end - 1].sample)
+    } else {
+      now.is_empty()
+    }
+  }
+
   first = section.first()
   last = section.last()
+  proof sections.played_rise(section)
   var parts = List<Section>()
   if keeps_before {
     taken = stand_in(old_grid, first.sample, section.sample_of(first.beat + 1) - first.sample)
     parts = beats_between(old_grid, 0, min(first.sample, taken) - 1)
+    proof earlier_are_kept(old_grid, first.sample, new[1].sample - new[0].sample, taken)
   }
 
+  spec head = played_in(parts)
+  spec var tail: [Played] = []
   add_joined(edit parts, section)
   if keeps_after {
     taken = stand_in(old_grid, last.sample, last.sample - section.sample_of(last.beat - 1))
-    for part in beats_between(old_grid, max(last.sample, taken) + 1, old_grid.last_sample()) {
+    kept = beats_between(old_grid, max(last.sample, taken) + 1, old_grid.last_sample())
+    for index, part in kept {
+      invariant played_in(parts) == head + new + played_in(kept[..index])
+
       add_joined(edit parts, part)
     }
+
+    spec tail = played_in(kept)
+    proof later_are_kept(
+      old_grid,
+      last.sample,
+      new[new.size - 1].sample - new[new.size - 2].sample,
+      taken,
+    )
   }
 
+  prove played_in(parts) == head + new + tail
+  proof sections.splits_in_three(head, new, tail, first.sample, last.sample)
   Grid.of(parts) else panic("the kept beats are outside the new section")
 }
 
 // An old beat within half a beat of a new one is the same beat of the music, and keeping both would
 // stutter. This returns the sample of the nearest such beat, or else the new one's.
 fn stand_in(grid: Grid, sample: Sample, beat_length: Int) -> Sample {
+  claim is_stand_in(grid, sample, beat_length, result)
+
   nearest = grid.sample_of(grid.nearest(sample))
   if 2 * (nearest - sample).abs() < beat_length { nearest } else { sample }
 }

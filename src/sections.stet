@@ -124,6 +124,14 @@ pub spec fn between(beats: [Played], low: Int, high: Int) -> [Played] {
   beats.filter(beat => low <= beat.sample <= high)
 }
 
+pub spec fn earlier_than(beats: [Played], sample: Int) -> [Played] {
+  beats.filter(beat => beat.sample < sample)
+}
+
+pub spec fn later_than(beats: [Played], sample: Int) -> [Played] {
+  beats.filter(beat => beat.sample > sample)
+}
+
 pub proof fn between_is_slice(beats: [Played], low: Int, high: Int, from: Int, to: Int) {
   require 0 <= from <= to <= beats.size
   require every i in 0..beats.size { (low <= beats[i].sample <= high) == (from <= i < to) }
@@ -135,6 +143,30 @@ pub proof fn between_is_slice(beats: [Played], low: Int, high: Int, from: Int, t
   filter_join(beats[..from], beats[from..to], beat => low <= beat.sample <= high)
   filter_join(beats[..from] + beats[from..to], beats[to..], beat => low <= beat.sample <= high)
   prove beats == beats[..from] + beats[from..to] + beats[to..]
+}
+
+pub proof fn splits_in_three(
+  head: [Played],
+  middle: [Played],
+  tail: [Played],
+  low: Int,
+  high: Int,
+) {
+  require low <= high
+  require every beat in head { beat.sample < low }
+  require every beat in middle { low <= beat.sample <= high }
+  require every beat in tail { high < beat.sample }
+  claim earlier_than(head + middle + tail, low) == head
+  claim between(head + middle + tail, low, high) == middle
+  claim later_than(head + middle + tail, high) == tail
+
+  between_is_slice(head + middle + tail, low, high, head.size, head.size + middle.size)
+  filter_all(head, beat => beat.sample < low)
+  filter_none(middle + tail, beat => beat.sample < low)
+  filter_join(head, middle + tail, beat => beat.sample < low)
+  filter_none(head + middle, beat => beat.sample > high)
+  filter_all(tail, beat => beat.sample > high)
+  filter_join(head + middle, tail, beat => beat.sample > high)
 }
 
 // All of its beats, in order.

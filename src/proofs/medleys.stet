@@ -114,3 +114,68 @@ proof fn between_is_run(section: Section, low: Int, high: Int, first: Int, last:
     filter_none(beats, beat => low <= beat.sample <= high)
   }
 }
+
+spec fn is_stand_in(grid: Grid, sample: Int, beat_length: Int, taken: Int) -> Bool {
+  taken == sample
+    or (2 * (taken - sample).abs() < beat_length and every beat: grids.Beat {
+      if grid.has(beat) {
+        (taken - sample).abs() <= (grid.position(beat) - sample).abs()
+      }
+    })
+}
+
+// No old beat is between a new one and the one that it stands in for, so only that one is lost.
+proof fn earlier_are_kept(grid: Grid, edge: Sample, beat_length: Int, taken: Sample) {
+  require beat_length >= 1, is_stand_in(grid, edge, beat_length, taken)
+  claim are_kept(
+    earlier_than(grid.played(), edge),
+    between(grid.played(), 0, min(edge, taken) - 1),
+    edge,
+    beat_length,
+  )
+
+  grids.played_are_beats(grid)
+  prove every beat in grid.played() {
+    (0 <= beat.sample <= min(edge, taken) - 1) == (beat.sample < edge and beat.sample != taken)
+  }
+
+  filters_combine(
+    grid.played(),
+    beat => beat.sample < edge,
+    beat => beat.sample != taken,
+    beat => 0 <= beat.sample <= min(edge, taken) - 1,
+  )
+}
+
+proof fn later_are_kept(grid: Grid, edge: Sample, beat_length: Int, taken: Sample) {
+  require beat_length >= 1, is_stand_in(grid, edge, beat_length, taken)
+  claim are_kept(
+    later_than(grid.played(), edge),
+    between(grid.played(), max(edge, taken) + 1, grid.last_sample()),
+    edge,
+    beat_length,
+  )
+
+  grids.played_are_beats(grid)
+  prove every beat in grid.played() {
+    (max(edge, taken) + 1 <= beat.sample <= grid.last_sample())
+      == (beat.sample > edge and beat.sample != taken)
+  }
+
+  filters_combine(
+    grid.played(),
+    beat => beat.sample > edge,
+    beat => beat.sample != taken,
+    beat => max(edge, taken) + 1 <= beat.sample <= grid.last_sample(),
+  )
+}
+
+proof fn filters_combine(
+  beats: [Played],
+  one: fn(Played) -> Bool,
+  other: fn(Played) -> Bool,
+  both: fn(Played) -> Bool,
+) {
+  require every beat in beats { both(beat) == (one(beat) and other(beat)) }
+  claim beats.filter(one).filter(other) == beats.filter(both)
+}
