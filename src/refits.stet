@@ -1,12 +1,16 @@
 // Replaces a map's grid with one that's fitted to taps, and says what that did.
+part proofs/refits
+
 import unicode
 import ./beat_maps { BeatMap, Name }
 import ./fitting
+import ./grids { Grid }
 import ./listings
 import ./medleys
 import ./patterns { Pattern }
-import ./places { Place }
-import ./sections { Sample }
+import ./places { Place, is_carried }
+import ./sections { Played, Sample, Section }
+import ./starts
 import ./taps { Taps }
 
 pub data Request {
@@ -20,11 +24,118 @@ pub data Request {
 
 pub data Outcome { map: BeatMap, report: Text }
 
+// A grid's beats before the first tap, from there to the last tap, and after that.
+spec fn before_taps(grid: Grid, tapped: Taps) -> [Played] {
+  sections.earlier_than(grid.played(), tapped[0].sample)
+}
+
+spec fn on_taps(grid: Grid, tapped: Taps) -> [Played] {
+  sections.between(grid.played(), tapped[0].sample, tapped[tapped.size - 1].sample)
+}
+
+spec fn after_taps(grid: Grid, tapped: Taps) -> [Played] {
+  sections.later_than(grid.played(), tapped[tapped.size - 1].sample)
+}
+
 pub fn refit(map: BeatMap, request: Request) -> Outcome {
+  spec pattern = request.pattern
+  spec tapped = request.tapped
+
+  // It accepts all taps that can be fitted, and asks for a mark just when one is needed.
+  claim every start in 0..pattern.pulses.size {
+    if fitting.can_fit(pattern, tapped, start, request.allows_strays) { succeeds }
+  }
+
+  claim (fails starts.Problem(:tie(_))) == starts.needs_mark(pattern, tapped, request.allows_strays)
+
+  // Each tap gets one beat, on the step that the marks or the clear winner call for.
+  claim if succeeds {
+    any start in 0..pattern.pulses.size {
+      starts.is_accepted(pattern, tapped, start, request.allows_strays)
+        and fitting.follows_taps(
+          on_taps(result.map.grid, tapped),
+          pattern,
+          tapped,
+          start,
+          request.tolerance,
+        )
+    }
+  }
+
+  // A marked tap's beat begins a bar.
+  claim if succeeds {
+    beats = on_taps(result.map.grid, tapped)
+    beats.size == tapped.size and every index, tap in tapped {
+      if tap.is_marked { beats[index].step == 0 }
+    }
+  }
+
+  // On each side of the taps, the old beats are kept if that's asked for, and replaced if it isn't.
+  claim if succeeds {
+    beats = on_taps(result.map.grid, tapped)
+    now = before_taps(result.map.grid, tapped)
+    if request.keeps_before {
+      beats.size >= 2
+        and medleys.are_kept(
+          before_taps(map.grid, tapped),
+          now,
+          beats[0].sample,
+          beats[1].sample - beats[0].sample,
+        )
+    } else {
+      every beat in now { beat.pattern == pattern }
+    }
+  }
+
+  claim if succeeds {
+    beats = on_taps(result.map.grid, tapped)
+    now = after_taps(result.map.grid, tapped)
+    end = beats.size - 1
+    if request.keeps_after {
+      beats.size >= 2
+        and medleys.are_kept(
+          after_taps(map.grid, tapped),
+          now,
+          beats[end].sample,
+          beats[end].sample - beats[end - 1].sample,
+        )
+    } else {
+      every beat in now { beat.pattern == pattern }
+    }
+  }
+
+  // No cue or loop is lost or made up, and each that's tied goes to the nearest beat.
+  claim if succeeds {
+    result.map.rate == map.rate
+      and result.map.length == map.length
+      and (every name, _ in result.map.places { map.places.has(name) })
+      and every name, was in map.places {
+        result.map.places.get(name) is some(now) and is_carried(was, map.grid, now, result.map.grid)
+      }
+  }
+
+  // What's fixed to samples never moves.
+  claim if succeeds {
+    every name, was in map.places {
+      if was.is_fixed() { result.map.places.get(name) == was }
+    }
+  }
+
   fitted = fitting.fit(request.pattern, request.tapped, request.tolerance, request.allows_strays)
+  spec core = fitted.section
   opened = if request.keeps_before { fitted } else { fitted.extended_backward() }
+  spec added = opened.section.played().size - core.played().size
   closed = if request.keeps_after { opened } else { opened.extended_forward(map.length) }
   grid = medleys.splice(map.grid, closed.section, request.keeps_before, request.keeps_after)
+  proof taps_are_spliced(grid, closed.section, core, added)
+  proof sections.played_rise(core)
+  proof sections.played_rise(closed.section)
+  prove on_taps(grid, tapped) == core.played()
+  prove closed.section.pattern == pattern by {
+    prove closed.section.played()[added] == core.played()[0]
+  }
+
+  proof nothing_old_is_left(grid, closed.section, tapped[0].sample, tapped[tapped.size - 1].sample)
   now = map.with_grid(grid)
   Outcome {
     map: now,

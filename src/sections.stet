@@ -360,3 +360,13 @@ proof fn next_beat_is_later(section: Section, next: Int, beat: Int) {
       < steady_sample(section.pattern, from, to, beat)
   }
 }
+
+pub proof fn filters_combine(
+  beats: [Played],
+  one: fn(Played) -> Bool,
+  other: fn(Played) -> Bool,
+  both: fn(Played) -> Bool,
+) {
+  require every beat in beats { both(beat) == (one(beat) and other(beat)) }
+  claim beats.filter(one).filter(other) == beats.filter(both)
+}

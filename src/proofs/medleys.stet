@@ -139,7 +139,7 @@ proof fn earlier_are_kept(grid: Grid, edge: Sample, beat_length: Int, taken: Sam
     (0 <= beat.sample <= min(edge, taken) - 1) == (beat.sample < edge and beat.sample != taken)
   }
 
-  filters_combine(
+  sections.filters_combine(
     grid.played(),
     beat => beat.sample < edge,
     beat => beat.sample != taken,
@@ -162,20 +162,10 @@ proof fn later_are_kept(grid: Grid, edge: Sample, beat_length: Int, taken: Sampl
       == (beat.sample > edge and beat.sample != taken)
   }
 
-  filters_combine(
+  sections.filters_combine(
     grid.played(),
     beat => beat.sample > edge,
     beat => beat.sample != taken,
     beat => max(edge, taken) + 1 <= beat.sample <= grid.last_sample(),
   )
-}
-
-proof fn filters_combine(
-  beats: [Played],
-  one: fn(Played) -> Bool,
-  other: fn(Played) -> Bool,
-  both: fn(Played) -> Bool,
-) {
-  require every beat in beats { both(beat) == (one(beat) and other(beat)) }
-  claim beats.filter(one).filter(other) == beats.filter(both)
 }
