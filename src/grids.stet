@@ -85,12 +85,17 @@ pub fn Grid.beat_on(self, sample: Sample) -> Beat? {
 // The beat after this one, or none at the end of the grid.
 pub fn Grid.next(self, beat: Beat) -> Beat? {
   require @has(beat)
+  claim if result is some(next) { @has(next) and beat.is_before(next) }
+  claim every other: Beat {
+    if @has(other) and beat.is_before(other) { result is some(next) and not other.is_before(next) }
+  }
 
   if beat.number < @sections[beat.section].last().beat {
     return Beat { ..beat, number: beat.number + 1 }
   }
 
   section = try @sections.get(beat.section + 1)
+  proof sections.anchors_are_hit(section, 0)
   Beat { section: beat.section + 1, number: section.first().beat }
 }
 

@@ -53,7 +53,11 @@ pub fn Place.carried(self, from: Grid, to: Grid, length: Sample) -> Place {
     :fixed_cue(_) | :fixed_loop(_, _) => self
     :tied_cue(beat) => :tied_cue(to.nearest(from.sample_of(beat)))
     :tied_loop(start, end) => {
-      loop_between(to, to.nearest(from.sample_of(start)), to.nearest(from.sample_of(end)))
+      new_start = to.nearest(from.sample_of(start))
+      new_end = to.nearest(from.sample_of(end))
+      proof grids.beats_rise(from, start, end)
+      proof nearest_keeps_order(to, new_start, new_end, from.position(start), from.position(end))
+      loop_between(to, new_start, new_end)
     }
   }
 }
@@ -67,17 +71,27 @@ fn loop_between(grid: Grid, start: Beat, end: Beat) -> Place {
   :tied_loop(grid.previous(end) else panic("the grid has two beats"), end)
 }
 
-// What's fixed stays put, and what's tied goes to the nearest beat. So does at least one end of a
-// tied loop, and both do unless the loop is left with a single beat.
+// What's fixed stays put, and what's tied goes to the nearest beat. So do both ends of a tied loop,
+// unless one beat is nearest to both. The loop then lasts for one beat, from that one or up to it.
 pub spec fn is_carried(was: Place, from: Grid, now: Place, to: Grid) -> Bool {
   match was {
     :fixed_cue(_) | :fixed_loop(_, _) => now == was
     :tied_cue(beat) => now is :tied_cue(new_beat) and to.is_nearest(new_beat, from.position(beat))
     :tied_loop(start, end) => now is :tied_loop(new_start, new_end) and {
-      starts_nearest = to.is_nearest(new_start, from.position(start))
-      ends_nearest = to.is_nearest(new_end, from.position(end))
-      (starts_nearest and ends_nearest)
-        or ((starts_nearest or ends_nearest) and to.next(new_start) == new_end)
+      low = from.position(start)
+      high = from.position(end)
+      meet_at_start = to.is_nearest(new_start, low) and to.is_nearest(new_start, high)
+      meet_at_end = to.is_nearest(new_end, low) and to.is_nearest(new_end, high)
+      (to.is_nearest(new_start, low) and to.is_nearest(new_end, high))
+        or ((meet_at_start or meet_at_end) and to.next(new_start) == new_end)
     }
   }
+}
+
+// The nearest beats to two samples are never in the opposite order.
+proof fn nearest_keeps_order(grid: Grid, start: Beat, end: Beat, low: Int, high: Int) {
+  require grid.is_nearest(start, low), grid.is_nearest(end, high), low < high
+  claim not end.is_before(start)
+
+  if end.is_before(start) { grids.beats_rise(grid, end, start) }
 }
