@@ -1,5 +1,6 @@
 // Counts a grid's beats in bars, as a musician does.
 import ./grids { Beat, Grid }
+import ./patterns
 import ./sections { Section }
 
 // A bar and a beat in it, written as 12.3. Both count from 1, and a pickup is in bar 0.
@@ -65,12 +66,44 @@ pub fn find(grid: Grid, address: Address) -> Beat? {
   none
 }
 
+// A beat's place in its bar, where the first is 0.
+spec fn step(section: Section, beat: Int) -> Int { beat % section.pattern.pulses.size }
+
+// Whether the beats from `start` up to `end` are whole bars. Across sections, every bar that's
+// begun has to be played from its first step to its last.
+pub spec fn are_whole_bars(grid: Grid, start: Beat, end: Beat) -> Bool {
+  grid.has(start)
+    and grid.has(end)
+    and if start.section == end.section {
+      (end.number - start.number) % grid.sections[start.section].pattern.pulses.size == 0
+    } else {
+      step(grid.sections[start.section], start.number) == 0
+        and step(grid.sections[end.section], end.number) == 0
+        and every index in start.section..end.section {
+          earlier = grid.sections[index]
+          later = grid.sections[index + 1]
+          step(earlier, earlier.last().beat + 1) == 0 and step(later, later.first().beat) == 0
+        }
+    }
+}
+
 // How many bars there are from one beat up to a later one, or none if they aren't whole. Within a
 // section, the count may start on any step. Across sections, it has to run from bar line to bar
 // line.
 pub fn whole_bars(grid: Grid, start: Beat, end: Beat) -> Int? {
   require grid.has(start), grid.has(end), start.is_before(end)
+  claim (result is not none) == are_whole_bars(grid, start, end)
 
+  // In one dance, a loop that passes lasts exactly that many bars' pulses, so nobody is
+  // wrong-footed.
+  claim if result is some(count) and start.section == end.section {
+    pattern = grid.sections[start.section].pattern
+    pattern.pulses_before(end.number) - pattern.pulses_before(start.number)
+      == count * pattern.pulses.sum()
+  }
+
+  proof patterns.adds_up_by_bars(grid.sections[start.section].pattern, start.number)
+  proof patterns.adds_up_by_bars(grid.sections[start.section].pattern, end.number)
   from = address_of(grid, start)
   to = address_of(grid, end)
   if from.beat != to.beat { return none }

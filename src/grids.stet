@@ -78,7 +78,19 @@ pub fn Grid.nearest(self, sample: Sample) -> Beat {
 
 // The beat that's exactly on a sample, if there is one.
 pub fn Grid.beat_on(self, sample: Sample) -> Beat? {
+  claim if result is some(beat) { @has(beat) and @position(beat) == sample }
+  claim every other: Beat {
+    if @has(other) and @position(other) == sample { result == other }
+  }
+
   beat = @nearest(sample)
+  prove every other: Beat {
+    if @has(other) and @position(other) == @position(beat) { other == beat }
+  } by {
+    if other.is_before(beat) { beats_rise(self, other, beat) }
+    if beat.is_before(other) { beats_rise(self, beat, other) }
+  }
+
   if @sample_of(beat) == sample { beat } else { none }
 }
 

@@ -56,7 +56,7 @@ pub fn Pattern.pulse_of(self, beat: BeatNumber) -> Int {
   bars * @pulses.sum() + @pulses[..@step_of(beat)].sum()
 }
 
-proof fn adds_up_by_bars(pattern: Pattern, beat: Int) {
+pub proof fn adds_up_by_bars(pattern: Pattern, beat: Int) {
   require beat >= 0
   claim pattern.pulses_before(beat)
     == beat / pattern.pulses.size * pattern.pulses.sum()

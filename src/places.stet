@@ -33,9 +33,26 @@ pub fn Place.samples(self, grid: Grid) -> List<Sample> {
   }
 }
 
+// Whether it's a loop that doesn't span whole bars.
+pub spec fn Place.is_broken(self, grid: Grid) -> Bool {
+  match self {
+    :tied_cue(_) | :fixed_cue(_) => false
+    :tied_loop(start, end) => not bars.are_whole_bars(grid, start, end)
+    :fixed_loop(low, high) => not any start: Beat {
+      any end: Beat {
+        grid.position(start) == low
+          and grid.position(end) == high
+          and bars.are_whole_bars(grid, start, end)
+      }
+    }
+  }
+}
+
 // How many bars a loop spans, or none if they aren't whole. A fixed loop's ends have to be on
 // beats.
 pub fn Place.whole_bars(self, grid: Grid) -> Int? {
+  claim (@is_loop() and result is none) == @is_broken(grid)
+
   match self {
     :tied_cue(_) | :fixed_cue(_) => none
     :tied_loop(start, end) => bars.whole_bars(grid, start, end)

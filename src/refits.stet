@@ -121,6 +121,13 @@ pub fn refit(map: BeatMap, request: Request) -> Outcome {
     }
   }
 
+  // The report warns of every loop that doesn't span whole bars.
+  claim if succeeds {
+    every name, place in result.map.places {
+      if place.is_broken(result.map.grid) { result.report.contains("Loop \"{name}\"") }
+    }
+  }
+
   fitted = fitting.fit(request.pattern, request.tapped, request.tolerance, request.allows_strays)
   spec core = fitted.section
   opened = if request.keeps_before { fitted } else { fitted.extended_backward() }
@@ -186,19 +193,40 @@ fn shift_text(samples: Int, rate: Int) -> Text {
 
 // A line for each loop that doesn't span whole bars, whether or not the new grid is to blame.
 fn warnings(was: BeatMap, now: BeatMap) -> Text {
-  var lines = List<Text>()
-  for name, place in now.places {
-    if not place.is_loop() or place.whole_bars(now.grid) is not none { continue }
-
-    span = listings.clock_text(now, place)
-    lines.push(
-      if place_of(was, name).whole_bars(was.grid) is some(count) {
-        "Loop \"{name}\" ({span}) no longer spans whole bars. It was {count.with_noun("bar", "bars")}.\n"
-      } else {
-        "Loop \"{name}\" ({span}) still doesn't span whole bars.\n"
-      }
-    )
+  claim every name, place in now.places {
+    if place.is_broken(now.grid) { result.contains("Loop \"{name}\"") }
   }
 
+  claim if every _, place in now.places { not place.is_broken(now.grid) } { result.is_empty() }
+
+  lines = broken_loops(now).map(name => warning(was, now, name))
   if lines.is_empty() { "" } else { "\n" + lines.join("") }
+}
+
+fn broken_loops(map: BeatMap) -> List<Name> {
+  claim every name, place in map.places {
+    if place.is_broken(map.grid) { result.has(name) }
+  }
+
+  claim every name in result {
+    map.places.get(name) is some(place) and place.is_broken(map.grid)
+  }
+
+  var names = List<Name>()
+  for name, place in map.places {
+    if place.is_loop() and place.whole_bars(map.grid) is none { names.push(name) }
+  }
+
+  names
+}
+
+fn warning(was: BeatMap, now: BeatMap, name: Name) -> Text {
+  claim result.starts_with("Loop \"{name}\"")
+
+  span = listings.clock_text(now, place_of(now, name))
+  if place_of(was, name).whole_bars(was.grid) is some(count) {
+    "Loop \"{name}\" ({span}) no longer spans whole bars. It was {count.with_noun("bar", "bars")}.\n"
+  } else {
+    "Loop \"{name}\" ({span}) still doesn't span whole bars.\n"
+  }
 }
