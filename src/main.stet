@@ -17,6 +17,9 @@ import ./taps
 import ./tempos { Speed, Tempo }
 import ./times { Rate, Time }
 
+// Files are only written by the two calls that save all or nothing.
+claim never uses files except [files.read, io.update, io.save_new]
+
 // Edits beat maps for music with uneven beats and changing tempo.
 // A TIME is a sample number such as 44100, or a time such as 12s, 62.5, 1:02.5 or 20ms.
 type Command =
@@ -97,6 +100,8 @@ fn load(file: cli.File) -> BeatMap { decode(file, io.read(file.path())) }
 fn change<R: Owned, E>(file: cli.File, f: readonly fn(edit BeatMap) -> R fails E) -> R {
   var answer: R? = none
   io.update(file.path(), saved => {
+    claim if succeeds { last map_files.encode returned encoded and result == encoded }
+
     contents = saved else fail io.error(file.path(), :missing)
     var map = decode(file, contents)
     answer = some(f(edit map))
@@ -137,8 +142,21 @@ fn LoopOptions.place(self, map: BeatMap) -> Place {
   :fixed_loop(sample_at(start, map.rate), sample_at(end, map.rate))
 }
 
+// Whether the request says just what the command line and the taps' file do.
+spec fn is_asked_for(request: Request, map: BeatMap, tap_text: Str, options: FitOptions) -> Bool {
+  request.pattern == options.pattern
+    and taps.read(tap_text, map.rate, map.length, options.first_beat) returns tapped
+    and request.tapped == tapped
+    and options.tolerance.to_sample(map.rate) == request.tolerance
+    and request.allows_strays == options.allow_strays
+    and request.keeps_before == options.keep_before
+    and request.keeps_after == options.keep_after
+}
+
 // Returns the report.
 fn refit(edit map: BeatMap, tap_text: Str, options: FitOptions) -> Text {
+  claim before refits.refit(was, request) { is_asked_for(request, was, tap_text, options) }
+
   request = Request {
     pattern: options.pattern,
     tapped: taps.read(tap_text, map.rate, map.length, options.first_beat),
@@ -158,6 +176,26 @@ fn fit(file: cli.File, tap_file: cli.FileOrDash, options: FitOptions) {
   claim if options.dry_run { change never called }
   claim never uses files except [files.read, change]
 
+  // What's saved is a refit of the map that was read, and what's printed is that refit's report.
+  claim before refits.refit(was, _) {
+    last map_files.decode returned saved and identical(saved, was)
+  }
+
+  claim before map_files.encode(now) {
+    last refits.refit returned outcome and identical(outcome.map, now)
+  }
+
+  claim before io.write_stdout(text) {
+    last refits.refit returned outcome and text.starts_with(outcome.report)
+  }
+
+  claim if succeeds {
+    io.write_stdout returned _ and (options.dry_run or io.update returned _)
+  }
+
+  // A tie is passed on, so that a mark is asked for.
+  claim if refits.refit failed starts.Problem(:tie(_)) { fails starts.Problem(:tie(_)) }
+
   tap_bytes = io.reader_or_stdin(tap_file.path()).read_all()
   tap_text = tap_bytes.utf8() else fail Failure.bad_file("{tap_file.text()}: it isn't UTF-8 text")
   if options.dry_run {
@@ -174,6 +212,15 @@ fn fit(file: cli.File, tap_file: cli.FileOrDash, options: FitOptions) {
 }
 
 fn run(command: Command) {
+  // No command loses a cue or a loop, or moves one that's fixed, unless it's told to remove it.
+  claim before map_files.encode(now) {
+    command is :new(_, _)
+      or (last map_files.decode returned was and every name, place in was.places {
+        (command is :remove(_, removed) and removed == name)
+          or (now.places.get(name) is some(kept) and (kept == place or not place.is_fixed()))
+      })
+  }
+
   match command {
     :new(file, options) => create(file, options)
     :show(file) => io.write_stdout(listings.overview(load(file)))
@@ -193,6 +240,8 @@ fn report(exit_code: u8, message: Str) -> u8 {
 }
 
 fn main() -> u8 {
+  claim if run failed starts.Problem(:tie(_)) { result == 3 }
+
   command = cli.read<Command>("beatmap") catch e { return cli.report(e) }
   run(command) catch e {
     return match e {

@@ -21,6 +21,14 @@ pub table Problem | message: Str {
 
 // `marked_line` is treated as if it had a *.
 pub fn read(text: Str, rate: Rate, length: Sample, marked_line: Size?) -> Taps {
+  claim if succeeds {
+    every tap in result { tap.sample <= length }
+  }
+
+  claim if succeeds and marked_line is some(line) {
+    any tap in result { tap.line == line and tap.is_marked }
+  }
+
   var taps = List<Tap>(), is_in_samples = false
   for index, whole_line in text.lines() {
     line = index + 1
