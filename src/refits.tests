@@ -51,7 +51,7 @@ test "a second fit to the same taps changes nothing" (start: u8, beats: u8) {
   expect refit(once, request()).map == once
 }
 
-// The test below compares with a slow model, which works on a plain list of beats.
+// The tests below compare with a slow model, which works on a plain list of beats.
 data PlainBeat { sample: Int, section: Int, step: Int, steps: Int }
 
 // Walks from each anchor to the next, a pulse at a time.
@@ -121,7 +121,9 @@ fn Attempt.request(self) -> Request {
   }
 }
 
-test "any run of fits agrees with the model" (attempts: [Attempt; 3]) {
+// Fits one request after another, and compares each outcome with the model. `first_steps` has the
+// step that each request's first tap is really on.
+fn expect_agreement(requests: [Request], first_steps: [Int]) {
   var map = wrong_map()
   for bar in 0..5 {
     map.add("cue {bar}", :tied_cue(on(u8(5 * bar))))
@@ -129,29 +131,133 @@ test "any run of fits agrees with the model" (attempts: [Attempt; 3]) {
     map.add("fixed {bar}", :fixed_loop(1000 * bar, 1000 * bar + 1000))
   }
 
-  for attempt in attempts {
-    outcome = refit(map, attempt.request())
-    beats = plain_beats(outcome.map)
-    for at in 1..beats.size { expect beats[at - 1].sample < beats[at].sample <= 6000 }
-    for name, was in map.places {
-      from = was.samples(map.grid)
-      to = place_of(outcome.map, name).samples(outcome.map.grid)
-      nearest = from.map(sample => {
-        (beats.min_by(beat => (beat.sample - sample).abs()) else panic("a grid has beats")).sample
-      })
-
-      if was.is_fixed() {
-        expect to == from
-      } else if was.is_loop() and nearest[0] == nearest[1] {
-        expect to.has(nearest[0]) and beats.count(beat => to[0] <= beat.sample < to[1]) == 1
-      } else {
-        expect to == nearest
-      }
-
-      is_broken = was.is_loop() and not is_plainly_whole(beats, to[0], to[1])
-      expect outcome.report.contains("Loop \"{name}\"") == is_broken
-    }
-
+  for index, asked in requests {
+    outcome = refit(map, asked)
+    expect_beats(plain_beats(map), plain_beats(outcome.map), asked, first_steps[index])
+    expect_places(map, outcome)
     map = outcome.map
   }
+}
+
+fn expect_beats(was: [PlainBeat], now: [PlainBeat], asked: Request, first_step: Int) {
+  for at in 1..now.size { expect now[at - 1].sample < now[at].sample <= 6000 }
+
+  first = asked.tapped[0].sample
+  last = asked.tapped[asked.tapped.size - 1].sample
+  tapped = now.filter(beat => first <= beat.sample <= last)
+  expect tapped.size == asked.tapped.size
+  for at, beat in tapped {
+    expect (beat.sample - asked.tapped[at].sample).abs() <= asked.tolerance
+  }
+
+  // The new beats go through the pattern's steps in turn, beyond the taps too.
+  new = now.filter(beat => {
+    (beat.sample >= first or not asked.keeps_before)
+      and (beat.sample <= last or not asked.keeps_after)
+  })
+
+  lead_in = new.count(beat => beat.sample < first)
+  steps = asked.pattern.pulses.size
+  for at, beat in new {
+    expect beat.steps == steps and beat.step == (first_step + at - lead_in).floor_mod(steps)
+  }
+
+  if asked.keeps_before {
+    kept = without_stand_in(was, first, tapped[1].sample - first)
+    expect steps_in(now, 0, first - 1) == steps_in(kept, 0, first - 1)
+  }
+
+  if asked.keeps_after {
+    kept = without_stand_in(was, last, last - tapped[tapped.size - 2].sample)
+    expect steps_in(now, last + 1, 6000) == steps_in(kept, last + 1, 6000)
+  }
+}
+
+fn without_stand_in(beats: [PlainBeat], tap: Int, beat_length: Int) -> List<PlainBeat> {
+  nearest = nearest_sample(beats, tap)
+  beats.filter(beat => beat.sample != nearest or 2 * (nearest - tap).abs() >= beat_length)
+}
+
+fn steps_in(beats: [PlainBeat], low: Int, high: Int) -> List<(Int, Int, Int)> {
+  beats.filter(beat => low <= beat.sample <= high).map(beat => (beat.sample, beat.step, beat.steps))
+}
+
+fn nearest_sample(beats: [PlainBeat], sample: Int) -> Int {
+  (beats.min_by(beat => (beat.sample - sample).abs()) else panic("a grid has beats")).sample
+}
+
+fn expect_places(map: BeatMap, outcome: Outcome) {
+  beats = plain_beats(outcome.map)
+  for name, was in map.places {
+    from = was.samples(map.grid)
+    to = place_of(outcome.map, name).samples(outcome.map.grid)
+    nearest = from.map(sample => nearest_sample(beats, sample))
+    if was.is_fixed() {
+      expect to == from
+    } else if was.is_loop() and nearest[0] == nearest[1] {
+      expect to.has(nearest[0]) and beats.count(beat => to[0] <= beat.sample < to[1]) == 1
+    } else {
+      expect to == nearest
+    }
+
+    is_broken = was.is_loop() and not is_plainly_whole(beats, to[0], to[1])
+    expect outcome.report.contains("Loop \"{name}\"") == is_broken
+    if is_broken {
+      was_whole = is_plainly_whole(plain_beats(map), from[0], from[1])
+      verdict = if was_whole { "no longer spans" } else { "still doesn't span" }
+      expect outcome.report.lines()
+        .any(line => line.starts_with("Loop \"{name}\"") and line.contains(verdict))
+    }
+  }
+}
+
+test "any run of fits agrees with the model" (attempts: [Attempt; 3]) {
+  expect_agreement(attempts.map(attempt => attempt.request()), [0, 0, 0])
+}
+
+table Dance   | pulses: Str {
+  karsilama   | "2+2+2+3"
+  laz         | "2+2+3"
+  turk_aksagi | "2+3"
+  curcuna     | "3+2+2+3"
+}
+
+type Pulse = Int where 40 <= it <= 80
+type Wobble = Int where 0 <= it <= 2
+type Wobbles = List<Wobble> where 8 <= it.size <= 14
+
+// Taps that really follow a dance, so that they need no mark and have no stray.
+data Take {
+  dance: Dance,
+  step: u8,
+  first: FirstTap,
+  pulse: Pulse,
+  wobbles: Wobbles,
+  is_marked: Bool,
+  tolerance: Wobble,
+  keeps_before: Bool,
+  keeps_after: Bool,
+}
+
+fn Take.request(self) -> Request {
+  lengths = pattern(@dance.pulses).pulses
+  var samples = List<Int>(), marked_lines = List<Int>(), now: Int = @first
+  for at, wobble in @wobbles {
+    step = (at + @step) % lengths.size
+    samples.push(now + wobble)
+    if @is_marked and step == 0 { marked_lines.push(at + 1) }
+    now += lengths[step] * @pulse
+  }
+
+  Request {
+    pattern: pattern(@dance.pulses),
+    tapped: taps_at(samples, marked_lines),
+    tolerance: @tolerance,
+    keeps_before: @keeps_before,
+    keeps_after: @keeps_after,
+  }
+}
+
+test "so does a run of real dances, from any step, with or without marks" (takes: [Take; 3]) {
+  expect_agreement(takes.map(dance => dance.request()), takes.map(dance => Int(dance.step)))
 }

@@ -107,10 +107,24 @@ test "a beat that's exactly a third longer, or a quarter shorter, isn't a stray"
   expect start_of("5", [0, 4016, 8032, 11_043, 15_059]) fails :stray_tap(4)
 }
 
-// The test below compares with a slow model, which sorts to find each median. Every beat's length
-// divides 420, so a pulse is a whole number of 420ths of a sample.
+// The tests below compare with a slow model. Every beat's length divides 420, so a pulse is a whole
+// number of 420ths of a sample.
+fn plain_pulses(lengths: [Int], gaps: [Int], start: Int) -> List<Int> {
+  List.filled_by(gaps.size, at => gaps[at] * 420 / lengths[(start + at) % lengths.size])
+}
+
+// Each change is in thousandths of the mean of the two pulses.
+fn plain_score(lengths: [Int], gaps: [Int], start: Int) -> Int {
+  pulses = plain_pulses(lengths, gaps, start)
+  List
+    .filled_by(pulses.size - 1, at => {
+      (2000 * (pulses[at + 1] - pulses[at]).abs() / (pulses[at + 1] + pulses[at])).pow(2)
+    })
+    .sum()
+}
+
 fn plain_stray(lengths: [Int], gaps: [Int], start: Int) -> Int? {
-  pulses = List.filled_by(gaps.size, at => gaps[at] * 420 / lengths[(start + at) % lengths.size])
+  pulses = plain_pulses(lengths, gaps, start)
   for at, pulse in pulses {
     around = if at < 3 { pulses.first_items(7) } else { pulses.first_items(at + 4).last_items(7) }
     median = around.sorted()[around.size / 2]
@@ -132,6 +146,28 @@ test "the first stray is the model's" (lengths: Lengths, seed: u64) {
     for start in 0..lengths.size {
       expect first_stray(bar, taps_at(samples), start)
         == plain_stray(lengths.map(length => Int(length)), gaps, start)
+    }
+  }
+}
+
+test "every start's score is the model's" (lengths: Lengths, gaps: List<u16>) {
+  plain_gaps = [1] + gaps.map(gap => Int(gap) + 1)
+  samples = List.filled_by(plain_gaps.size + 1, at => plain_gaps[..at].sum())
+  bar = pattern(lengths.map(length => "{length}").join("+"))
+  for start in 0..lengths.size {
+    expect roughness(bar, taps_at(samples), start)
+      == plain_score(lengths.map(length => Int(length)), plain_gaps, start)
+  }
+}
+
+test "a start has to beat twice its own score, and a slip of 5%" {
+  for second_gap in 900..1100 {
+    scores = [0, 1].map(start => plain_score([6, 7], [1000, second_gap], start))
+    samples = [0, 1000, 1000 + second_gap]
+    if max(scores[0], scores[1]) > 2 * min(scores[0], scores[1]) + 2500 {
+      expect scores[start_of("6+7", samples)] == min(scores[0], scores[1])
+    } else {
+      expect start_of("6+7", samples) fails :tie([1, 2])
     }
   }
 }
