@@ -57,6 +57,17 @@ test "beyond the taps, each end keeps its own tempo and the tapped beats stay pu
   expect 2 * 4000 < beats[46] - beats[45] < 2 * 5000
 }
 
+test "the tempo beyond the taps is the average of just the 16 beats at that end" {
+  // The sixteenth beat from each end is long, and those further in are short.
+  gaps = List.filled(15, 100) + [116, 90, 90, 132] + List.filled(15, 100)
+  samples = List.filled_by(gaps.size + 1, at => 1010 + gaps[..at].sum())
+  end = samples[gaps.size]
+  beats =
+    fit(pattern("1"), taps_at(samples), 0).extended_backward().extended_forward(end + 1020).beats()
+  expect beats
+    == List.filled_by(10, at => 101 * at) + samples + List.filled_by(10, at => end + 102 * (at + 1))
+}
+
 test "taps that are closer than their pulses are refused" {
   expect fit(pattern("4"), taps_at([0, 4, 7]), 0) fails TooClose { line: 3 }
 }

@@ -43,6 +43,57 @@ test "the report has each move, and each loop that isn't whole bars" {
     """
 }
 
+test "a move is only outside the taps on a side whose beats were guessed" {
+  var map = wrong_map()
+  map.add("intro", :tied_cue(on(1)))
+  map.add("first", :tied_cue(on(4)))
+  map.add("last", :tied_cue(on(14)))
+  map.add("outro", :tied_cue(on(20)))
+  keeps_before = each(false, true)
+  keeps_after = each(false, true)
+  rows = refit(map, Request { ..request(), keeps_before, keeps_after }).report
+    .lines()
+    .filter(line => line.ends_with("outside the taps"))
+    .map(line => "{line}")
+  expect rows.any(row => row.contains("intro")) == not keeps_before
+  expect rows.any(row => row.contains("outro")) == not keeps_after
+  expect not rows.any(row => row.contains("first") or row.contains("last"))
+}
+
+// The proofs don't cover a call that panics, so this tries the limits of what a file can hold.
+test "taps anywhere in the longest track are fitted, however close or far apart" (
+  pulses: List<patterns.Pulses>,
+  first: Sample,
+  slack: [Sample; 3],
+  before_end: Bool,
+) {
+  length = (1 << 48) - 1
+  lengths: List<patterns.Pulses> = pulses + [255]
+  var offsets: List<Int> = [0]
+  for at, extra in slack {
+    offsets.push(offsets[at] + lengths[at % lengths.size] + extra / 4)
+  }
+
+  room = length - offsets[3]
+  origin = if before_end { room - first % (room + 1) } else { first % (room + 1) }
+  samples = offsets.map(offset => origin + offset)
+
+  var map = BeatMap(44_100, length, grid([section("1+1+1+1", [(0, 0), (2, length)])]))
+  map.add("all", :tied_loop(on(0), on(2)))
+  map.add("fixed", :fixed_loop(0, length))
+  asked = Request {
+    pattern: Pattern { pulses: lengths },
+    tapped: taps_at(samples, [1]),
+    tolerance: 0,
+    allows_strays: true,
+    keeps_before: each(false, true),
+    keeps_after: each(false, true),
+  }
+
+  now = refit(map, asked).map
+  expect samples.all(sample => now.grid.beat_on(sample) is not none)
+}
+
 test "a second fit to the same taps changes nothing" (start: u8, beats: u8) {
   var map = wrong_map()
   map.add("cue", :tied_cue(on(start % 25)))
