@@ -77,7 +77,6 @@ pub fn fit(pattern: Pattern, tapped: Taps, tolerance: Sample, allows_strays: Boo
   } by {
     next = section.span_of(start + i)
     sections.span_decides(section, next, start + i)
-    prove passes_near(pattern, section.anchors[next - 1], section.anchors[next], points, tolerance)
   }
 
   last = points.size - 1
@@ -127,19 +126,14 @@ pub fn thin(pattern: Pattern, points: [Anchor], tolerance: Sample) -> List<Ancho
 
   var anchors: List<Anchor> = [points[0]], from = 0
   while from < points.size - 1 {
-    invariant 0 <= from < points.size and anchors.size >= 1
-    invariant anchors[0] == points[0] and anchors[anchors.size - 1] == points[from]
-    invariant every anchor in anchors { points.has(anchor) }
+    // Each span that's been chosen stays good, whatever comes after it.
     invariant every i in 1..anchors.size {
       passes_near(pattern, anchors[i - 1], anchors[i], points, tolerance)
     }
 
-    proof sections.span_ends_are_hit(pattern, points[from], points[from + 1])
-
     // Strides double while they fit, and then halve, so a long steady span isn't quadratic.
     var to = from + 1, stride = 1
     while stride > 0 and to < points.size - 1 {
-      invariant from < to < points.size
       invariant passes_near(pattern, points[from], points[to], points, tolerance)
 
       further = min(to + stride, points.size - 1)

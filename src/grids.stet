@@ -107,7 +107,6 @@ pub fn Grid.next(self, beat: Beat) -> Beat? {
   }
 
   section = try @sections.get(beat.section + 1)
-  proof sections.anchors_are_hit(section, 0)
   Beat { section: beat.section + 1, number: section.first().beat }
 }
 

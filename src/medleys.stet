@@ -71,7 +71,6 @@ pub fn splice(old_grid: Grid, section: Section, keeps_before: Bool, keeps_after:
     )
   }
 
-  prove played_in(parts) == head + new + tail
   proof sections.splits_in_three(head, new, tail, first.sample, last.sample)
   Grid.of(parts) else panic("the kept beats are outside the new section")
 }
@@ -128,7 +127,6 @@ fn cut(section: Section, first: BeatNumber, last: BeatNumber) -> Section {
     head = exact_anchors(section, first, inner[0].beat)
     tail = exact_anchors(section, inner[inner.size - 1].beat, last)
     proof own_anchors_retrace(section, from, to)
-    proof retracings_join(section, head, inner, tail)
     head[..head.size - 1] + inner + tail[1..]
   }
 
@@ -153,8 +151,6 @@ fn exact_anchors(section: Section, first: BeatNumber, last: BeatNumber) -> List<
     prove every beat in anchors[i - 1].beat..=anchors[i].beat {
       sections.steady_sample(section.pattern, anchors[i - 1], anchors[i], beat)
         == section.position(beat)
-    } by {
-      prove points[beat - first].beat == beat
     }
   }
 
@@ -180,13 +176,7 @@ fn joined(earlier: Section, later: Section) -> Section? {
   if earlier.pattern != later.pattern or shift % later.pattern.beats_per_bar() != 0 { return none }
 
   var anchors = copy earlier.anchors
-  for index, anchor in later.anchors {
-    invariant anchors.size == earlier.anchors.size + index and earlier.anchors.is_prefix_of(anchors)
-    invariant every i in 0..index {
-      anchors[earlier.anchors.size + i].beat == later.anchors[i].beat + shift
-        and anchors[earlier.anchors.size + i].sample == later.anchors[i].sample
-    }
-
+  for anchor in later.anchors {
     anchors.push(Anchor { ..anchor, beat: try BeatNumber.of(anchor.beat + shift) })
   }
 

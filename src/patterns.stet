@@ -85,10 +85,7 @@ pub proof fn bars_keep_pulses(pattern: Pattern, earlier: Int, later: Int, shift:
   claim pattern.pulses_before(later + shift) - pattern.pulses_before(earlier + shift)
     == pattern.pulses_before(later) - pattern.pulses_before(earlier)
 
-  if earlier < later {
-    bars_keep_pulses(pattern, earlier, later - 1, shift)
-    bars_keep_steps(pattern, later - 1, shift)
-  }
+  if earlier < later { bars_keep_pulses(pattern, earlier, later - 1, shift) }
 }
 
 // The beat that a pulse is part of.

@@ -139,10 +139,6 @@ pub proof fn between_is_slice(beats: [Played], low: Int, high: Int, from: Int, t
 
   filter_none(beats[..from], beat => low <= beat.sample <= high)
   filter_all(beats[from..to], beat => low <= beat.sample <= high)
-  filter_none(beats[to..], beat => low <= beat.sample <= high)
-  filter_join(beats[..from], beats[from..to], beat => low <= beat.sample <= high)
-  filter_join(beats[..from] + beats[from..to], beats[to..], beat => low <= beat.sample <= high)
-  prove beats == beats[..from] + beats[from..to] + beats[to..]
 }
 
 pub proof fn splits_in_three(
@@ -162,11 +158,9 @@ pub proof fn splits_in_three(
 
   between_is_slice(head + middle + tail, low, high, head.size, head.size + middle.size)
   filter_all(head, beat => beat.sample < low)
-  filter_none(middle + tail, beat => beat.sample < low)
   filter_join(head, middle + tail, beat => beat.sample < low)
   filter_none(head + middle, beat => beat.sample > high)
   filter_all(tail, beat => beat.sample > high)
-  filter_join(head + middle, tail, beat => beat.sample > high)
 }
 
 // All of its beats, in order.
@@ -202,7 +196,6 @@ pub proof fn played_rise(section: Section) {
     section.first().sample <= beat.sample <= section.last().sample
   }
 
-  anchors_are_hit(section, 0)
   anchors_are_hit(section, section.anchors.size - 1)
 }
 
@@ -244,15 +237,6 @@ pub proof fn beats_rise(section: Section, earlier: Int, later: Int) {
   }
 }
 
-// A steady pulse starts and ends on its anchors.
-pub proof fn span_ends_are_hit(pattern: Pattern, from: Anchor, to: Anchor) {
-  require from.beat < to.beat
-  claim steady_sample(pattern, from, to, from.beat) == from.sample
-  claim steady_sample(pattern, from, to, to.beat) == to.sample
-
-  patterns.pulses_rise(pattern, from.beat, to.beat)
-}
-
 // The two anchors around a beat are all that decide where it is.
 pub proof fn span_decides(section: Section, next: Int, beat: Int) {
   require 1 <= next < section.anchors.size
@@ -262,7 +246,6 @@ pub proof fn span_decides(section: Section, next: Int, beat: Int) {
 
   if beat == section.anchors[next - 1].beat {
     anchors_are_hit(section, next - 1)
-    span_ends_are_hit(section.pattern, section.anchors[next - 1], section.anchors[next])
   } else {
     position_in_span(section, next, beat)
   }
@@ -303,7 +286,6 @@ proof fn anchors_keep_beat(outer: Section, inner: Section, at: Int, shift: Int, 
   claim outer.position(beat + shift) == inner.position(beat)
 
   if inner.anchors.size == 1 {
-    anchors_are_hit(inner, 0)
     anchors_are_hit(outer, at)
   } else {
     next = inner.span_of(beat)

@@ -38,14 +38,6 @@ proof fn own_anchors_retrace(section: Section, from: Int, to: Int) {
   }
 }
 
-proof fn retracings_join(section: Section, head: [Anchor], inner: [Anchor], tail: [Anchor]) {
-  require retraces(section, head), retraces(section, inner), retraces(section, tail)
-  require head[head.size - 1].beat == inner[0].beat, inner[inner.size - 1].beat == tail[0].beat
-  claim retraces(section, head[..head.size - 1] + inner + tail[1..])
-
-  prove head[head.size - 1] == inner[0] and inner[inner.size - 1] == tail[0]
-}
-
 proof fn retracing_keeps_beats(section: Section, piece: Section) {
   require piece.pattern == section.pattern, retraces(section, piece.anchors)
   claim {
@@ -56,12 +48,9 @@ proof fn retracing_keeps_beats(section: Section, piece: Section) {
   prove every beat in piece.first().beat..=piece.last().beat {
     piece.position(beat) == section.position(beat)
   } by {
-    if piece.anchors.size == 1 {
-      sections.anchors_are_hit(piece, 0)
-    } else {
+    if piece.anchors.size > 1 {
       next = piece.span_of(beat)
       sections.span_decides(piece, next, beat)
-      prove retraces_span(section, piece.anchors[next - 1], piece.anchors[next])
     }
   }
 }
@@ -70,10 +59,6 @@ proof fn between_next(parts: [Section], index: Int, low: Int, high: Int) {
   require 0 <= index < parts.size
   claim between(played_in(parts[..index + 1]), low, high)
     == between(played_in(parts[..index]), low, high) + between(parts[index].played(), low, high)
-
-  prove played_in(parts[..index + 1]) == played_in(parts[..index]) + parts[index].played()
-
-  filter_join(played_in(parts[..index]), parts[index].played(), beat => low <= beat.sample <= high)
 }
 
 // Beats rise, so those on the samples from `low` to `high` are in one run, which may be empty.
@@ -108,11 +93,7 @@ proof fn between_is_run(section: Section, low: Int, high: Int, first: Int, last:
     }
   }
 
-  if from < to {
-    sections.between_is_slice(beats, low, high, from, to)
-  } else {
-    filter_none(beats, beat => low <= beat.sample <= high)
-  }
+  if from < to { sections.between_is_slice(beats, low, high, from, to) }
 }
 
 spec fn is_stand_in(grid: Grid, sample: Int, beat_length: Int, taken: Int) -> Bool {
@@ -135,9 +116,6 @@ proof fn earlier_are_kept(grid: Grid, edge: Sample, beat_length: Int, taken: Sam
   )
 
   grids.played_are_beats(grid)
-  prove every beat in grid.played() {
-    (0 <= beat.sample <= min(edge, taken) - 1) == (beat.sample < edge and beat.sample != taken)
-  }
 
   sections.filters_combine(
     grid.played(),
@@ -157,10 +135,6 @@ proof fn later_are_kept(grid: Grid, edge: Sample, beat_length: Int, taken: Sampl
   )
 
   grids.played_are_beats(grid)
-  prove every beat in grid.played() {
-    (max(edge, taken) + 1 <= beat.sample <= grid.last_sample())
-      == (beat.sample > edge and beat.sample != taken)
-  }
 
   sections.filters_combine(
     grid.played(),

@@ -13,8 +13,6 @@ proof fn taps_are_spliced(grid: Grid, outer: Section, inner: Section, at: Int) {
   sections.played_rise(inner)
   low = inner.first().sample
   high = inner.last().sample
-  prove outer.played()[at].sample == low
-    and outer.played()[at + inner.played().size - 1].sample == high
   sections.between_is_slice(outer.played(), low, high, at, at + inner.played().size)
   sections.filters_combine(
     grid.played(),
@@ -35,11 +33,5 @@ proof fn nothing_old_is_left(grid: Grid, section: Section, low: Int, high: Int) 
 
   claim if sections.later_than(grid.played(), section.last().sample).is_empty() {
     every beat in sections.later_than(grid.played(), high) { beat.pattern == section.pattern }
-  }
-
-  prove every beat in grid.played() {
-    if section.first().sample <= beat.sample <= section.last().sample {
-      beat.pattern == section.pattern
-    }
   }
 }
