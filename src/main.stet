@@ -193,6 +193,9 @@ fn fit(file: cli.File, tap_file: cli.FileOrDash, options: FitOptions) {
     io.write_stdout returned _ and (options.dry_run or io.update returned _)
   }
 
+  // It's done with the options that were given.
+  claim before refit(_, _, given) { given == options }
+
   // A tie is passed on, so that a mark is asked for.
   claim if refits.refit failed starts.Problem(:tie(_)) { fails starts.Problem(:tie(_)) }
 
@@ -220,6 +223,12 @@ fn run(command: Command) {
           or (now.places.get(name) is some(kept) and (kept == place or not place.is_fixed()))
       })
   }
+
+  // `new` replaces no file.
+  claim if command is :new(_, _) { io.update never called }
+
+  // A tie reaches main, which asks for a mark.
+  claim if fit failed starts.Problem(:tie(_)) { fails starts.Problem(:tie(_)) }
 
   match command {
     :new(file, options) => create(file, options)
