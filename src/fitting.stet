@@ -126,6 +126,12 @@ pub fn thin(pattern: Pattern, points: [Anchor], tolerance: Sample) -> List<Ancho
 
   var anchors: List<Anchor> = [points[0]], from = 0
   while from < points.size - 1 {
+    // The anchors so far run from the first point to the one at `from`.
+    invariant 0 <= from < points.size
+      and anchors.size >= 1
+      and anchors[0] == points[0]
+      and anchors[anchors.size - 1] == points[from]
+
     // Each span that's been chosen stays good, whatever comes after it.
     invariant every i in 1..anchors.size {
       passes_near(pattern, anchors[i - 1], anchors[i], points, tolerance)
