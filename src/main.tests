@@ -169,6 +169,22 @@ test "a medley is fitted one dance at a time" with scenarios {
   })
 }
 
+test "a loop that ends where the next dance begins is still whole bars" with scenarios {
+  with_map(() => {
+    succeed("loop m tied --beats 1.1 3.1")
+    succeed("loop m fixed --at 0 4s")
+
+    // The next dance comes in on its long last beat, just as the loops jump back.
+    write_file("pickup", "4000\n4600\n5000\n5400\n5800\n6400\n")
+    expect not output_of("fit m pickup --pattern 2+2+2+3 --keep-before").contains("Loop")
+    expect output_of("show m").ends_with("""
+      loop  tied   1.1-3.4  0-4000  0:00.000-0:04.000  2 bars
+      loop  fixed  fixed    0-4000  0:00.000-0:04.000  2 bars
+
+      """)
+  })
+}
+
 test "a dry run reports the same, and saves nothing" with scenarios {
   with_map(() => {
     succeed("cue m entrance --beat 3.1")
