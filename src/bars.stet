@@ -69,17 +69,19 @@ pub fn find(grid: Grid, address: Address) -> Beat? {
 // A beat's place in its bar, where the first is 0.
 spec fn step(section: Section, beat: Int) -> Int { beat % section.pattern.pulses.size }
 
-// Whether the beats from `start` up to `end` are whole bars. Across sections, every bar that's
+// Whether the beats that a loop plays are whole bars. They run from `start` to the one before
+// `end`, which isn't played, and may belong to the next dance. Across sections, every bar that's
 // begun has to be played from its first step to its last.
 pub spec fn are_whole_bars(grid: Grid, start: Beat, end: Beat) -> Bool {
   grid.has(start)
     and grid.has(end)
-    and if start.section == end.section {
-      (end.number - start.number) % grid.sections[start.section].pattern.pulses.size == 0
+    and grid.previous(end) is some(last)
+    and if start.section == last.section {
+      (last.number + 1 - start.number) % grid.sections[start.section].pattern.pulses.size == 0
     } else {
       step(grid.sections[start.section], start.number) == 0
-        and step(grid.sections[end.section], end.number) == 0
-        and every index in start.section..end.section {
+        and step(grid.sections[last.section], last.number + 1) == 0
+        and every index in start.section..last.section {
           earlier = grid.sections[index]
           later = grid.sections[index + 1]
           step(earlier, earlier.last().beat + 1) == 0 and step(later, later.first().beat) == 0

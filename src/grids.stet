@@ -113,6 +113,12 @@ pub fn Grid.next(self, beat: Beat) -> Beat? {
 // The beat before this one, or none at the start of the grid.
 pub fn Grid.previous(self, beat: Beat) -> Beat? {
   require @has(beat)
+  claim if result is some(previous) { @has(previous) and previous.is_before(beat) }
+  claim every other: Beat {
+    if @has(other) and other.is_before(beat) {
+      result is some(previous) and not previous.is_before(other)
+    }
+  }
 
   if beat.number > @sections[beat.section].first().beat {
     return Beat { ..beat, number: beat.number - 1 }

@@ -127,21 +127,22 @@ fn plain_beats(map: BeatMap) -> List<PlainBeat> {
   beats
 }
 
-// Whether the played beats can be taken a whole bar at a time, and lead back to the same step.
+// Whether both ends are on beats, and what's played between them is whole bars.
 fn is_plainly_whole(beats: [PlainBeat], start: Int, end: Int) -> Bool {
-  var at = beats.find_where(beat => beat.sample == start) else return false
-  last = beats.find_where(beat => beat.sample == end) else return false
-  if beats[at].section == beats[last].section { return (last - at) % beats[at].steps == 0 }
-  while at < last {
-    next = at + beats[at].steps
-    if beats[at].step != 0 or next > last or beats[next - 1].section != beats[at].section {
-      return false
-    }
+  beats.count(beat => beat.sample == start or beat.sample == end) == 2
+    and are_bars(beats.filter(beat => start <= beat.sample < end))
+}
 
-    at = next
+// Whether these beats can be taken a whole bar at a time. Within one dance, they may start
+// anywhere.
+fn are_bars(played: [PlainBeat]) -> Bool {
+  if played.all(beat => beat.section == played[0].section) {
+    return played.size % played[0].steps == 0
   }
 
-  beats[last].step == 0
+  played
+    .chunks_by(beat => beat.section)
+    .all(dance => { dance[0].step == 0 and dance.size % dance[0].steps == 0 })
 }
 
 type Gap = Int where 3 <= it <= 400
