@@ -34,7 +34,8 @@
 - Of two beats that are as near, a cue goes to the earlier. A tied loop's ends move as cues do. If
   they'd meet, the loop keeps one beat.
 - A fixed loop spans whole bars only if both its ends are exactly on beats. A loop across a change of
-  pattern has to run from bar line to bar line, with no bar cut short.
+  pattern has to run from bar line to bar line, with no bar cut short. The beat at a loop's end isn't
+  played, so a loop that ends on the next dance's first beat doesn't cross the change.
 - Bar 1 is the first whole bar, and a pickup is bar 0. A change of pattern begins a new bar, and so
   does a refitted stretch that's out of step with the beats before it.
 - `--keep-before` and `--keep-after` drop the old beat nearest to the end tap if it's within half a

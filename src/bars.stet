@@ -1,6 +1,6 @@
 // Counts a grid's beats in bars, as a musician does.
 import ./grids { Beat, Grid }
-import ./patterns
+import ./patterns { BeatNumber }
 import ./sections { Section }
 
 // A bar and a beat in it, written as 12.3. Both count from 1, and a pickup is in bar 0.
@@ -27,17 +27,16 @@ fn bar_within(section: Section, beat: Int) -> Int {
 
 fn bar_count(section: Section) -> Int { bar_within(section, section.last().beat) + 1 }
 
-fn begins_on_bar_line(section: Section) -> Bool {
-  section.pattern.step_of(section.first().beat) == 0
-}
+fn begins_bar(section: Section, beat: BeatNumber) -> Bool { section.pattern.step_of(beat) == 0 }
 
-fn ends_on_bar_line(section: Section) -> Bool {
-  section.pattern.step_of(section.last().beat) == section.pattern.beats_per_bar() - 1
+fn ends_bar(section: Section, beat: BeatNumber) -> Bool {
+  section.pattern.step_of(beat) == section.pattern.beats_per_bar() - 1
 }
 
 // Each section begins a new bar, even if the one before it was cut short.
 fn first_bar(grid: Grid, section: Size) -> Int {
-  (if begins_on_bar_line(grid.sections[0]) { 1 } else { 0 })
+  opening = grid.sections[0]
+  (if begins_bar(opening, opening.first().beat) { 1 } else { 0 })
     + grid.sections[..section].sum(bar_count)
 }
 
@@ -89,7 +88,7 @@ pub spec fn are_whole_bars(grid: Grid, start: Beat, end: Beat) -> Bool {
     }
 }
 
-// How many bars there are from one beat up to a later one, or none if they aren't whole. Within a
+// How many bars are played from one beat up to a later one, or none if they aren't whole. Within a
 // section, the count may start on any step. Across sections, it has to run from bar line to bar
 // line.
 pub fn whole_bars(grid: Grid, start: Beat, end: Beat) -> Int? {
@@ -98,22 +97,33 @@ pub fn whole_bars(grid: Grid, start: Beat, end: Beat) -> Int? {
 
   // In one dance, a loop that passes lasts exactly that many bars' pulses, so nobody is
   // wrong-footed.
-  claim if result is some(count) and start.section == end.section {
+  claim if result is some(count)
+      and grid.previous(end) is some(last)
+      and start.section == last.section {
     pattern = grid.sections[start.section].pattern
-    pattern.pulses_before(end.number) - pattern.pulses_before(start.number)
+    pattern.pulses_before(last.number + 1) - pattern.pulses_before(start.number)
       == count * pattern.pulses.sum()
   }
 
-  proof patterns.adds_up_by_bars(grid.sections[start.section].pattern, start.number)
-  proof patterns.adds_up_by_bars(grid.sections[start.section].pattern, end.number)
-  from = address_of(grid, start)
-  to = address_of(grid, end)
-  if from.beat != to.beat { return none }
-  for index in start.section..end.section {
-    is_clean_change =
-      ends_on_bar_line(grid.sections[index]) and begins_on_bar_line(grid.sections[index + 1])
-    if from.beat != 1 or not is_clean_change { return none }
+  last = grid.previous(end) else panic("the start is before it")
+  opening = grid.sections[start.section]
+  if start.section == last.section {
+    proof patterns.adds_up_by_bars(opening.pattern, start.number)
+    proof patterns.adds_up_by_bars(opening.pattern, last.number + 1)
+    beats = last.number + 1 - start.number
+    per_bar = opening.pattern.beats_per_bar()
+    return if beats % per_bar == 0 { beats / per_bar } else { none }
   }
 
-  to.bar - from.bar
+  if not begins_bar(opening, start.number) { return none }
+  if not ends_bar(grid.sections[last.section], last.number) { return none }
+  for index in start.section..last.section {
+    earlier = grid.sections[index]
+    later = grid.sections[index + 1]
+    if not (ends_bar(earlier, earlier.last().beat) and begins_bar(later, later.first().beat)) {
+      return none
+    }
+  }
+
+  address_of(grid, last).bar + 1 - address_of(grid, start).bar
 }

@@ -50,3 +50,16 @@ test "across a change of pattern, whole bars run from bar line to bar line" {
   begun_late = grid([section("2+3", [(0, 0), (1, 200)]), section("2+2", [(1, 500), (2, 700)])])
   expect bars_between(begun_late, "1.1", "3.1") is none
 }
+
+test "the beat at a loop's end isn't played, so it may be any step of the next dance" {
+  track = grid([section("2+3", [(0, 0), (4, 1000)]), section("2+2+3", [(2, 1200), (6, 2200)])])
+  expect bars_between(track, "1.2", "4.3") == 2
+  expect bars_between(track, "1.1", "4.3") is none
+
+  three = grid(
+    medley().sections[..1]
+      + [section("2+3", [(0, 2100), (1, 2300)])]
+      + [section("2+2", [(1, 2600), (2, 2800)])]
+  )
+  expect bars_between(three, "1.1", "4.2") == 3
+}
