@@ -99,6 +99,12 @@ test "allowing strays lets a pause through, but settles no tie" {
   expect choose(pattern("2+3+2+3"), taps_at(paused), allows_strays: true) fails :tie([2, 4])
 }
 
+test "an allowed pause doesn't pass for the long beat, and so pick the start" {
+  // The taps begin on the long beat. In the first, either it or the pause could be the stray.
+  samples = each([0, 300, 500, 900, 1100], [0, 300, 500, 700, 1300, 1600, 1800, 2000])
+  expect choose(pattern("2+2+2+3"), taps_at(samples), allows_strays: true) fails :tie(_)
+}
+
 test "a beat that's exactly a third longer, or a quarter shorter, isn't a stray" {
   // In floating point, 3 * (4016 / 5) is more than 4 * (3012 / 5).
   expect start_of("5", [0, 3012, 6024, 10_040, 13_052]) == 0
