@@ -177,3 +177,39 @@ test "a start has to beat twice its own score, and a slip of 5%" {
     }
   }
 }
+
+type Percent = Int where 140 <= it <= 2000
+
+// The gaps of a steady band that holds one of its beats for longer.
+fn held_gaps(lengths: [Int], start: Int, count: Int, held: Int, percent: Percent) -> List<Int> {
+  List.filled_by(count, at => {
+    lengths[(start + at) % lengths.size] * if at == held { percent } else { 100 }
+  })
+}
+
+fn samples_of(gaps: [Int]) -> List<Int> { List.filled_by(gaps.size + 1, at => gaps[..at].sum()) }
+
+test "a held beat never gives the wrong start, unless that start needs no stray at all" (
+  dance: Dance,
+  step: u8,
+  percent: Percent,
+) {
+  lengths = pattern(dance.pulses).pulses.map(length => Int(length))
+  start = Int(step) % lengths.size
+  for count in 3..=4 * lengths.size {
+    for held in 0..count {
+      gaps = held_gaps(lengths, start, count, held, percent)
+      chosen = choose(
+        pattern(dance.pulses),
+        taps_at(samples_of(gaps)),
+        allows_strays: true,
+      ) catch :tie(_) {
+        // However long the pause, four bars are enough to tell.
+        expect count < 4 * lengths.size
+        continue
+      }
+
+      expect chosen == start or plain_stray(lengths, gaps, chosen) is none
+    }
+  }
+}
