@@ -22,7 +22,8 @@
 
 ## Other rules
 - A start is scored by how much the pulse changes from beat to beat, squared and added up. Another
-  start ties with the best if it scores no more than twice as much, plus one slip of 5%.
+  start ties with the best if it scores no more than twice as much, plus one slip of 5%. With
+  `--allow-strays`, a change of over a third counts as a third, so a pause's length picks no start.
 - A tap is a stray if its pulse is over a third longer, or a quarter shorter, than the median of the
   seven beats around it. A mark doesn't excuse a stray, and `--allow-strays` doesn't settle a tie.
 - There have to be two taps or more, in order and inside the track. They're all sample numbers or

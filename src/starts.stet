@@ -36,15 +36,20 @@ type Gap = Int where 1 <= it < 1 << 48
 
 fn gap_after(tapped: Taps, index: Size) -> Gap { tapped[index + 1].sample - tapped[index].sample }
 
+// The change from a pulse to one that's a third longer. Where strays are allowed, no change counts
+// for more, since the length of a pause says nothing about which step it's on.
+const stray_change = 285
+
 // Adds up how much the pulse changes from each beat to the next, in thousandths, squared. It's
 // in integers, so that starts which fit equally well get equal numbers.
-fn roughness(pattern: Pattern, tapped: Taps, start: Size) -> Size {
+fn roughness(pattern: Pattern, tapped: Taps, start: Size, allows_strays: Bool) -> Size {
   var total = 0
   for index in 1..tapped.size - 1 {
     before = gap_after(tapped, index - 1) * pattern.length_of(start + index)
     after = gap_after(tapped, index) * pattern.length_of(start + index - 1)
-    change = Int(i128(after - before) * 2000 / (after + before))
-    total += change * change
+    change = Int(i128(after - before) * 2000 / (after + before)).abs()
+    counted = if allows_strays { min(change, stray_change) } else { change }
+    total += counted * counted
   }
 
   total
@@ -57,21 +62,23 @@ const slip = 50 * 50
 fn is_clearly_worse(rough: Size, smooth: Size) -> Bool { rough > 2 * smooth + slip }
 
 // Whether no other start fits clearly better.
-spec fn is_contender(pattern: Pattern, tapped: Taps, start: Size) -> Bool {
+spec fn is_contender(pattern: Pattern, tapped: Taps, start: Size, allows_strays: Bool) -> Bool {
   every other in 0..pattern.pulses.size {
-    roughness(pattern, tapped, start) <= 2 * roughness(pattern, tapped, other) + slip
+    roughness(pattern, tapped, start, allows_strays)
+      <= 2 * roughness(pattern, tapped, other, allows_strays) + slip
   }
 }
 
-fn contenders(pattern: Pattern, tapped: Taps) -> List<Size> {
+fn contenders(pattern: Pattern, tapped: Taps, allows_strays: Bool) -> List<Size> {
   claim every start in result { start < pattern.pulses.size }
   claim every start in 0..pattern.pulses.size {
-    result.has(start) == is_contender(pattern, tapped, start)
+    result.has(start) == is_contender(pattern, tapped, start, allows_strays)
   }
 
   claim every i in 1..result.size { result[i - 1] < result[i] }
 
-  scores = List.filled_by(pattern.pulses.size, start => roughness(pattern, tapped, start))
+  scores =
+    List.filled_by(pattern.pulses.size, start => roughness(pattern, tapped, start, allows_strays))
   best = scores.min() else panic("a pattern has a beat")
   var found = List<Size>()
   for start, score in scores {
@@ -159,11 +166,12 @@ fn stray_tap(pattern: Pattern, tapped: Taps) -> Problem {
 
 fn start_from_taps(pattern: Pattern, tapped: Taps, allows_strays: Bool) -> Size {
   claim if succeeds {
-    is_clear_winner(pattern, tapped, result) and is_playable(pattern, tapped, result, allows_strays)
+    is_clear_winner(pattern, tapped, result, allows_strays)
+      and is_playable(pattern, tapped, result, allows_strays)
   }
 
   claim every start in 0..pattern.pulses.size {
-    if is_clear_winner(pattern, tapped, start)
+    if is_clear_winner(pattern, tapped, start, allows_strays)
         and is_playable(pattern, tapped, start, allows_strays) {
       succeeds
     }
@@ -171,11 +179,11 @@ fn start_from_taps(pattern: Pattern, tapped: Taps, allows_strays: Bool) -> Size 
 
   claim (fails :tie(_)) == is_tied(pattern, tapped, allows_strays)
 
-  found = contenders(pattern, tapped)
+  found = contenders(pattern, tapped, allows_strays)
   prove if found.size > 1 {
     found[0] != found[1]
-      and is_contender(pattern, tapped, found[0])
-      and is_contender(pattern, tapped, found[1])
+      and is_contender(pattern, tapped, found[0], allows_strays)
+      and is_contender(pattern, tapped, found[1], allows_strays)
   }
 
   if not allows_strays and found.all(start => first_stray(pattern, tapped, start) is not none) {
@@ -193,9 +201,9 @@ fn start_from_taps(pattern: Pattern, tapped: Taps, allows_strays: Bool) -> Size 
 }
 
 // Whether every other start fits worse, and none nearly as well as the best.
-spec fn is_clear_winner(pattern: Pattern, tapped: Taps, start: Size) -> Bool {
+spec fn is_clear_winner(pattern: Pattern, tapped: Taps, start: Size, allows_strays: Bool) -> Bool {
   start < pattern.pulses.size and every other in 0..pattern.pulses.size {
-    is_contender(pattern, tapped, other) == (other == start)
+    is_contender(pattern, tapped, other, allows_strays) == (other == start)
   }
 }
 
@@ -203,10 +211,10 @@ spec fn is_clear_winner(pattern: Pattern, tapped: Taps, start: Size) -> Bool {
 // of them, and a mark wouldn't help.
 spec fn is_tied(pattern: Pattern, tapped: Taps, allows_strays: Bool) -> Bool {
   any start in 0..pattern.pulses.size {
-    is_contender(pattern, tapped, start)
+    is_contender(pattern, tapped, start, allows_strays)
       and is_playable(pattern, tapped, start, allows_strays)
       and any other in 0..pattern.pulses.size {
-        other != start and is_contender(pattern, tapped, other)
+        other != start and is_contender(pattern, tapped, other, allows_strays)
       }
   }
 }
@@ -259,7 +267,7 @@ pub spec fn is_accepted(pattern: Pattern, tapped: Taps, start: Size, allows_stra
     and if tapped.any(tap => tap.is_marked) {
       start < pattern.pulses.size and obeys_marks(pattern, tapped, start)
     } else {
-      is_clear_winner(pattern, tapped, start)
+      is_clear_winner(pattern, tapped, start, allows_strays)
     }
 }
 
@@ -277,7 +285,8 @@ pub fn choose(pattern: Pattern, tapped: Taps, allows_strays: Bool = false) -> Si
   claim if succeeds and not tapped.any(tap => tap.is_marked) {
     every other in 0..pattern.pulses.size {
       other == result
-        or roughness(pattern, tapped, other) > 2 * roughness(pattern, tapped, result) + slip
+        or roughness(pattern, tapped, other, allows_strays)
+          > 2 * roughness(pattern, tapped, result, allows_strays) + slip
     }
   }
 

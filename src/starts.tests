@@ -120,11 +120,15 @@ fn plain_pulses(lengths: [Int], gaps: [Int], start: Int) -> List<Int> {
 }
 
 // Each change is in thousandths of the mean of the two pulses.
-fn plain_score(lengths: [Int], gaps: [Int], start: Int) -> Int {
+fn plain_change(from: Int, to: Int) -> Int { 2000 * (to - from).abs() / (to + from) }
+
+fn plain_score(lengths: [Int], gaps: [Int], start: Int, allows_strays: Bool = false) -> Int {
   pulses = plain_pulses(lengths, gaps, start)
   List
     .filled_by(pulses.size - 1, at => {
-      (2000 * (pulses[at + 1] - pulses[at]).abs() / (pulses[at + 1] + pulses[at])).pow(2)
+      (low, high) = (min(pulses[at], pulses[at + 1]), max(pulses[at], pulses[at + 1]))
+      is_stray = allows_strays and 3 * high > 4 * low
+      (if is_stray { plain_change(3, 4) } else { plain_change(low, high) }).pow(2)
     })
     .sum()
 }
@@ -156,13 +160,13 @@ test "the first stray is the model's" (lengths: Lengths, seed: u64) {
   }
 }
 
-test "every start's score is the model's" (lengths: Lengths, gaps: List<u16>) {
+test "every start's score is the model's" (lengths: Lengths, gaps: List<u16>, allows_strays: Bool) {
   plain_gaps = [1] + gaps.map(gap => Int(gap) + 1)
   samples = List.filled_by(plain_gaps.size + 1, at => plain_gaps[..at].sum())
   bar = pattern(lengths.map(length => "{length}").join("+"))
   for start in 0..lengths.size {
-    expect roughness(bar, taps_at(samples), start)
-      == plain_score(lengths.map(length => Int(length)), plain_gaps, start)
+    expect roughness(bar, taps_at(samples), start, allows_strays)
+      == plain_score(lengths.map(length => Int(length)), plain_gaps, start, allows_strays)
   }
 }
 
