@@ -90,6 +90,12 @@ test "a mark is refused if the taps or another mark contradict it" {
   expect start_of("2+2+2+3", samples, [1, 5, 10]) fails :marks_disagree(1, 10)
 }
 
+test "a right mark isn't blamed for a held beat" {
+  // Read from the long beat, these taps are uneven in every bar, but never by over a third.
+  samples = [0, 450, 750, 1150, 1450, 1750, 2150, 2450, 2750, 3150, 3450, 3750, 4150]
+  expect start_of("3+3+4", samples, [1]) fails :stray_tap(2)
+}
+
 test "allowing strays lets a pause through, but settles no tie" {
   steady = Band { pulses: "2+3", start: 1 }.tapped()
   paused = steady[..20] + steady[20..].map(sample => sample + 30_000)
