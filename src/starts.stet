@@ -178,6 +178,7 @@ fn start_from_taps(pattern: Pattern, tapped: Taps, allows_strays: Bool) -> Size 
   }
 
   claim (fails :tie(_)) == is_tied(pattern, tapped, allows_strays)
+  claim never fails :wrong_mark(_)
 
   found = contenders(pattern, tapped, allows_strays)
   prove if found.size > 1 {
@@ -227,6 +228,7 @@ fn start_from_mark(pattern: Pattern, tapped: Taps, mark: Size, allows_strays: Bo
 
   claim if succeeds { is_playable(pattern, tapped, result, allows_strays) }
   claim never fails :tie(_)
+  claim if tapped[mark].is_marked and fails :wrong_mark(_) { are_marks_beaten(pattern, tapped) }
   claim every wanted in 0..pattern.pulses.size {
     if tapped[mark].is_marked
         and obeys_marks(pattern, tapped, wanted)
@@ -258,6 +260,18 @@ fn start_from_mark(pattern: Pattern, tapped: Taps, mark: Size, allows_strays: Bo
 spec fn obeys_marks(pattern: Pattern, tapped: Taps, start: Size) -> Bool {
   every index in 0..tapped.size {
     if tapped[index].is_marked { (start + index) % pattern.pulses.size == 0 }
+  }
+}
+
+// Whether some start has no stray, and fits clearly better than the one that the marks call for.
+spec fn are_marks_beaten(pattern: Pattern, tapped: Taps) -> Bool {
+  any better in 0..pattern.pulses.size {
+    is_playable(pattern, tapped, better, false) and every marked in 0..pattern.pulses.size {
+      if obeys_marks(pattern, tapped, marked) {
+        roughness(pattern, tapped, marked, false)
+          > 2 * roughness(pattern, tapped, better, false) + slip
+      }
+    }
   }
 }
 
@@ -298,6 +312,9 @@ pub fn choose(pattern: Pattern, tapped: Taps, allows_strays: Bool = false) -> Si
 
   // It asks for a mark whenever one is needed, and at no other time.
   claim (fails :tie(_)) == needs_mark(pattern, tapped, allows_strays)
+
+  // A mark is never blamed while it fits about as well as any other start.
+  claim if fails :wrong_mark(_) { are_marks_beaten(pattern, tapped) }
 
   mark = tapped.find_where(tap => tap.is_marked)
     else return start_from_taps(pattern, tapped, allows_strays)
