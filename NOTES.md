@@ -26,6 +26,8 @@
   `--allow-strays`, a change of over a third counts as a third, so a pause's length picks no start.
 - A tap is a stray if its pulse is over a third longer, or a quarter shorter, than the median of the
   seven beats around it. A mark doesn't excuse a stray, and `--allow-strays` doesn't settle a tie.
+- A mark is blamed for a stray only if another start has none, and fits clearly better. Otherwise the
+  line that's named is where the start that holds out longest goes wrong, which may be a little late.
 - There have to be two taps or more, in order and inside the track. They're all sample numbers or
   all clock times. Several marks have to be whole bars apart.
 - Between two anchors the pulse is steady, and a beat is rounded down to a whole sample. A clock time

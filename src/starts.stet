@@ -250,8 +250,12 @@ fn start_from_mark(pattern: Pattern, tapped: Taps, mark: Size, allows_strays: Bo
   }
 
   if allows_strays or first_stray(pattern, tapped, start) is none { return start }
+  score = roughness(pattern, tapped, start, false)
   for other in 0..steps {
-    if first_stray(pattern, tapped, other) is none { fail Problem.wrong_mark(tapped[mark].line) }
+    if is_clearly_worse(score, roughness(pattern, tapped, other, false))
+        and first_stray(pattern, tapped, other) is none {
+      fail Problem.wrong_mark(tapped[mark].line)
+    }
   }
 
   fail stray_tap(pattern, tapped)
