@@ -187,6 +187,7 @@ fn expect_agreement(requests: [Request], first_steps: [Int]) {
     outcome = refit(map, asked)
     expect_beats(plain_beats(map), plain_beats(outcome.map), asked, first_steps[index])
     expect_places(map, outcome)
+    expect_rows(map, outcome, asked)
     map = outcome.map
   }
 }
@@ -259,6 +260,21 @@ fn expect_places(map: BeatMap, outcome: Outcome) {
       verdict = if was_whole { "no longer spans" } else { "still doesn't span" }
       expect outcome.report.lines()
         .any(line => line.starts_with("Loop \"{name}\"") and line.contains(verdict))
+    }
+  }
+}
+
+// Whatever moves has a row, which is flagged if either end is now on a beat that was guessed.
+fn expect_rows(map: BeatMap, outcome: Outcome, asked: Request) {
+  low = if asked.keeps_before { 0 } else { asked.tapped[0].sample }
+  high = if asked.keeps_after { map.length } else { asked.tapped[asked.tapped.size - 1].sample }
+  lines = outcome.report.lines()
+  for name, was in map.places {
+    to = place_of(outcome.map, name).samples(outcome.map.grid)
+    if lines.first_where(line => line.contains("  {name}  ")) is some(row) {
+      expect row.ends_with("outside the taps") == (to[0] < low or to[to.size - 1] > high)
+    } else {
+      expect to == was.samples(map.grid)
     }
   }
 }
