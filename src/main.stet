@@ -224,6 +224,20 @@ fn run(command: Command) {
       })
   }
 
+  // Only `fit` changes the grid, or moves what's tied to it.
+  claim before map_files.encode(now) {
+    command is :new(_, _) | :fit(_, _, _)
+      or (last map_files.decode returned was
+        and now.grid == was.grid
+        and every name, place in was.places {
+          (command is :remove(_, removed) and removed == name) or now.places.get(name) == place
+        })
+  }
+
+  // A fit is done when it's asked for, with the options on the command line.
+  claim before fit(_, _, given) { command is :fit(_, _, options) and given == options }
+  claim if succeeds and command is :fit(_, _, _) { fit returned _ }
+
   // `new` replaces no file.
   claim if command is :new(_, _) { io.update never called }
 
@@ -249,6 +263,9 @@ fn report(exit_code: u8, message: Str) -> u8 {
 }
 
 fn main() -> u8 {
+  // Once the command line is read, 0 means that it was carried out, and 3 that a mark is needed.
+  claim cli.report called or (result == 0) == (run returned _)
+  claim cli.report called or (result == 3) == (run failed starts.Problem(:tie(_)))
   claim if run failed starts.Problem(:tie(_)) { result == 3 }
 
   command = cli.read<Command>("beatmap") catch e { return cli.report(e) }
