@@ -9,6 +9,17 @@
   wouldn't help, so the stray is reported first. Once it's mended or allowed, the mark is asked for.
 - **Must a loop of whole bars begin on a bar's first beat?** Here it needn't. One from beat 2 to
   beat 2 of a later bar keeps the dancers in step too.
+- **How long must the last beat of a dance be?** It lasts until the next dance's first beat, and
+  counts as a full beat however long that is. So a loop over it can be whole bars and still limp.
+  The alternative is to report such a loop if that beat would be a stray.
+- **Should a mark win over taps that fit another start far better?** It does, unless it makes a
+  stray. So with beats as alike as 3+3+4, a mark on the wrong line may be accepted. It could be refused.
+- **Should a pause slow the grid beyond the taps?** An allowed stray among the 16 beats at an end is
+  averaged in with the rest. It could be left out.
+- **Must a steady grid of any length be cut cheaply?** `--keep-before` and `--keep-after` visit each
+  beat of the span that they cut, and may add an anchor every few bars to hold those beats still.
+  That suits a night's music, but not years of it. Avoiding it needs a new file layout, or a much
+  harder search for anchors.
 - **What is the file's layout?** The spec gives none, so this program defines it, and reads no other.
 
 ## Rules that must always hold
