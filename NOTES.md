@@ -13,7 +13,8 @@
   counts as a full beat however long that is. So a loop over it can be whole bars and still limp.
   The alternative is to report such a loop if that beat would be a stray.
 - **Should a mark win over taps that fit another start far better?** It does, unless it makes a
-  stray. So with beats as alike as 3+3+4, a mark on the wrong line may be accepted. It could be refused.
+  stray. So with beats as alike as 3+3+4, a mark on the wrong line may be accepted. It could be
+  refused.
 - **Should a pause slow the grid beyond the taps?** An allowed stray among the 16 beats at an end is
   averaged in with the rest. It could be left out.
 - **Must a steady grid of any length be cut cheaply?** `--keep-before` and `--keep-after` visit each
@@ -37,8 +38,9 @@
   `--allow-strays`, a change of over a third counts as a third, so a pause's length picks no start.
 - A tap is a stray if its pulse is over a third longer, or a quarter shorter, than the median of the
   seven beats around it. A mark doesn't excuse a stray, and `--allow-strays` doesn't settle a tie.
-- A mark is blamed for a stray only if another start has none, and fits clearly better. Otherwise the
-  line that's named is where the start that holds out longest goes wrong, which may be a little late.
+- A mark is blamed for a stray only if another start has none, and fits clearly better. Otherwise
+  the line that's named is where the start that holds out longest goes wrong. That may be too late
+  by a bar or so.
 - There have to be two taps or more, in order and inside the track. They're all sample numbers or
   all clock times. Several marks have to be whole bars apart.
 - Between two anchors the pulse is steady, and a beat is rounded down to a whole sample. A clock time

@@ -109,6 +109,8 @@ pub fn whole_bars(grid: Grid, start: Beat, end: Beat) -> Int? {
   opening = grid.sections[start.section]
   if start.section == last.section {
     proof patterns.adds_up_by_bars(opening.pattern, start.number)
+
+    // Both ends are on the same step, so the parts of a bar before them cancel out.
     proof patterns.adds_up_by_bars(opening.pattern, last.number + 1)
     beats = last.number + 1 - start.number
     per_bar = opening.pattern.beats_per_bar()
