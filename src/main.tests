@@ -185,6 +185,71 @@ test "a loop that ends where the next dance begins is still whole bars" with sce
   })
 }
 
+// The map n is 20 seconds at 1,000 Hz, with beats of 480, and a loop on its first two bars.
+fn add_looped_map() {
+  succeed("new n --length 20000 --rate 1000 --bpm 125")
+  succeed("loop n last --beats 1.1 3.1")
+}
+
+// Fits a bar of 2+2+3 to n as the next dance, and returns the report.
+fn fit_next_dance(first_tap: Int, options: Str = "") -> Text {
+  write_file("next", "{first_tap} *\n{first_tap + 400}\n{first_tap + 800}\n{first_tap + 1400}\n")
+  output_of("fit n next --pattern 2+2+3 --keep-before {options}")
+}
+
+test "a loop is reported if the next dance leaves its last beat too long or short" with scenarios {
+  with_map(() => {
+    add_looped_map()
+    expect fit_next_dance(4030, "--dry-run") == """
+      2+2+3 fits 4 taps. The first is beat 3.1, and the grid has 5 anchors.
+
+      kind  name  was      now      moved
+      loop  last  1.1-3.1  1.1-3.1  +0 ms, +190 ms
+
+      Loop "last" (0:00.000-0:04.030) no longer spans whole bars. It was 2 bars.
+
+      This was a dry run, so nothing was saved.
+
+      """
+    expect fit_next_dance(3900, "--dry-run") == """
+      2+2+3 fits 4 taps. The first is beat 3.1, and the grid has 5 anchors.
+
+      kind  name  was      now      moved
+      loop  last  1.1-3.1  1.1-3.1  +0 ms, +60 ms
+
+      This was a dry run, so nothing was saved.
+
+      """
+    expect fit_next_dance(3779) == """
+      2+2+3 fits 4 taps. The first is beat 3.1, and the grid has 5 anchors.
+
+      kind  name  was      now      moved
+      loop  last  1.1-3.1  1.1-3.1  +0 ms, -61 ms
+
+      Loop "last" (0:00.000-0:03.779) no longer spans whole bars. It was 2 bars.
+
+      """
+    expect output_of("show n") == """
+      0:20.000 long, 20000 samples at 1000 Hz
+
+      pattern 1+1+1+1
+      anchor  sample      time  pulses/min
+         1.1       0  0:00.000       125.0
+         2.4    3360  0:03.360
+
+      pattern 2+2+3
+      anchor  sample      time  pulses/min
+         3.1    3779  0:03.779       300.0
+         4.1    5179  0:05.179       300.0
+        14.3   19979  0:19.979
+
+      kind  name  beat     sample  time               length
+      loop  last  1.1-3.1  0-3779  0:00.000-0:03.779  not whole bars
+
+      """
+  })
+}
+
 test "a dry run reports the same, and saves nothing" with scenarios {
   with_map(() => {
     succeed("cue m entrance --beat 3.1")
