@@ -1,7 +1,7 @@
 // Counts a grid's beats in bars, as a musician does.
 import ./grids { Beat, Grid }
 import ./patterns { BeatNumber }
-import ./sections { Section }
+import ./sections { Sample, Section }
 
 // A bar and a beat in it, written as 12.3. Both count from 1, and a pickup is in bar 0.
 pub data Address { bar: Size, beat: Size } where beat >= 1
@@ -68,12 +68,30 @@ pub fn find(grid: Grid, address: Address) -> Beat? {
 // A beat's place in its bar, where the first is 0.
 spec fn step(section: Section, beat: Int) -> Int { beat % section.pattern.pulses.size }
 
+// Whether a dance's last beat, if it lasts until the sample `until`, is within an eighth of what
+// its pulses would take at the tempo of the bar before it. A dance's only beat never is.
+spec fn is_last_beat_full(dance: Section, until: Int) -> Bool {
+  pattern = dance.pattern
+  last = dance.last().beat
+  from = max(dance.first().beat, last - pattern.pulses.size)
+
+  // Both of these are multiplied by that bar's pulses, so that nothing is rounded.
+  due = pattern.pulses[step(dance, last)] * (dance.position(last) - dance.position(from))
+  taken =
+    (until - dance.position(last)) * (pattern.pulses_before(last) - pattern.pulses_before(from))
+  from < last and 7 * due <= 8 * taken <= 9 * due
+}
+
 // Whether the beats that a loop plays are whole bars. They run from `start` to the one before
-// `end`, which isn't played, and may belong to the next dance. Across sections, every bar that's
-// begun has to be played from its first step to its last.
+// `end`, which isn't played, and may belong to the next dance. Each dance's last beat among them
+// has to be full. Across sections, every bar that's begun has to be played from its first step to
+// its last.
 pub spec fn are_whole_bars(grid: Grid, start: Beat, end: Beat) -> Bool {
   grid.has(start)
     and grid.has(end)
+    and (every index in start.section..end.section {
+      is_last_beat_full(grid.sections[index], grid.sections[index + 1].first().sample)
+    })
     and grid.previous(end) is some(last)
     and if start.section == last.section {
       (last.number + 1 - start.number) % grid.sections[start.section].pattern.pulses.size == 0
@@ -86,6 +104,15 @@ pub spec fn are_whole_bars(grid: Grid, start: Beat, end: Beat) -> Bool {
           step(earlier, earlier.last().beat + 1) == 0 and step(later, later.first().beat) == 0
         }
     }
+}
+
+// Whether every pulse from a dance's first beat to its last takes this many samples.
+spec fn is_steady(dance: Section, pulse: Int) -> Bool {
+  first = dance.first()
+  every beat in first.beat..=dance.last().beat {
+    dance.position(beat) - first.sample
+      == (dance.pattern.pulses_before(beat) - dance.pattern.pulses_before(first.beat)) * pulse
+  }
 }
 
 // How many bars are played from one beat up to a later one, or none if they aren't whole. Within a
@@ -103,6 +130,18 @@ pub fn whole_bars(grid: Grid, start: Beat, end: Beat) -> Int? {
     pattern = grid.sections[start.section].pattern
     pattern.pulses_before(last.number + 1) - pattern.pulses_before(start.number)
       == count * pattern.pulses.sum()
+  }
+
+  // If that dance's pulse is steady, the loop comes round on time, to an eighth of its last beat.
+  claim every pulse: Sample {
+    if result is some(count)
+        and grid.previous(end) is some(last)
+        and start.section == last.section
+        and is_steady(grid.sections[start.section], pulse) {
+      pattern = grid.sections[start.section].pattern
+      late = grid.position(end) - grid.position(start) - count * pattern.pulses.sum() * pulse
+      8 * late.abs() <= pattern.length_of(last.number) * pulse
+    }
   }
 
   last = grid.previous(end) else panic("the start is before it")

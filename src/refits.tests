@@ -103,7 +103,13 @@ test "a second fit to the same taps changes nothing" (start: u8, beats: u8) {
 }
 
 // The tests below compare with a slow model, which works on a plain list of beats.
-data PlainBeat { sample: Int, section: Int, step: Int, steps: Int }
+data PlainBeat { sample: Int, section: Int, step: Int, steps: Int, pulses: Int }
+
+fn plain_beat(map: BeatMap, index: Int, number: Int, sample: Int) -> PlainBeat {
+  lengths = map.grid.sections[index].pattern.pulses
+  step = number % lengths.size
+  PlainBeat { sample, section: index, step, steps: lengths.size, pulses: lengths[step] }
+}
 
 // Walks from each anchor to the next, a pulse at a time.
 fn plain_beats(map: BeatMap) -> List<PlainBeat> {
@@ -112,14 +118,14 @@ fn plain_beats(map: BeatMap) -> List<PlainBeat> {
     lengths = part.pattern.pulses
     steps = lengths.size
     for at, from in part.anchors {
-      beats.push(PlainBeat { sample: from.sample, section: index, step: from.beat % steps, steps })
+      beats.push(plain_beat(map, index, from.beat, from.sample))
       to = part.anchors.get(at + 1) else continue
       var whole = 0, elapsed = 0
       for beat in from.beat..to.beat { whole += lengths[beat % steps] }
       for beat in from.beat + 1..to.beat {
         elapsed += lengths[(beat - 1) % steps]
         sample = from.sample + (to.sample - from.sample) * elapsed / whole
-        beats.push(PlainBeat { sample, section: index, step: beat % steps, steps })
+        beats.push(plain_beat(map, index, beat, sample))
       }
     }
   }
@@ -127,10 +133,31 @@ fn plain_beats(map: BeatMap) -> List<PlainBeat> {
   beats
 }
 
-// Whether both ends are on beats, and what's played between them is whole bars.
+// Whether both ends are on beats, and what's played between them is whole bars that don't limp.
 fn is_plainly_whole(beats: [PlainBeat], start: Int, end: Int) -> Bool {
   beats.count(beat => beat.sample == start or beat.sample == end) == 2
     and are_bars(beats.filter(beat => start <= beat.sample < end))
+    and not limping_samples(beats).any(sample => start <= sample < end)
+}
+
+// Where each dance's last beat is, if it isn't full.
+fn limping_samples(beats: [PlainBeat]) -> List<Int> {
+  var limping = List<Int>()
+  for at, beat in beats {
+    next = beats.get(at + 1) else break
+    if next.section == beat.section { continue }
+
+    earlier = beats[..at].filter(other => other.section == beat.section)
+    bar = earlier.last_items(beat.steps)
+    is_full = bar.first() is some(first) and {
+      due = beat.pulses * (beat.sample - first.sample)
+      8 * ((next.sample - beat.sample) * bar.sum(other => other.pulses) - due).abs() <= due
+    }
+
+    if not is_full { limping.push(beat.sample) }
+  }
+
+  limping
 }
 
 // Whether these beats can be taken a whole bar at a time. Within one dance, they may start
