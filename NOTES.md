@@ -9,9 +9,6 @@
   wouldn't help, so the stray is reported first. Once it's mended or allowed, the mark is asked for.
 - **Must a loop of whole bars begin on a bar's first beat?** Here it needn't. One from beat 2 to
   beat 2 of a later bar keeps the dancers in step too.
-- **How long must the last beat of a dance be?** It lasts until the next dance's first beat, and
-  counts as a full beat however long that is. So a loop over it can be whole bars and still limp.
-  The alternative is to report such a loop if that beat would be a stray.
 - **Should a mark win over taps that fit another start far better?** It does, unless it makes a
   stray. So with beats as alike as 3+3+4, a mark on the wrong line may be accepted. It could be
   refused.
@@ -29,7 +26,8 @@
 3. A cue or a loop that I fixed to samples never moves.
 4. A new grid loses none of my cues or loops, and a cue that's tied to a beat lands on the nearest one.
 5. When my taps fit two starting beats equally well, I'm asked to mark one. It never guesses.
-6. After a fit, I'm told of every loop that doesn't span whole bars.
+6. After a fit, I'm told of every loop that doesn't span whole bars, including one that plays a
+   dance's last beat that isn't full.
 7. My file is never left half changed, and a damaged one is never taken for a good one.
 
 ## Other rules
@@ -52,6 +50,8 @@
 - A fixed loop spans whole bars only if both its ends are exactly on beats. A loop across a change of
   pattern has to run from bar line to bar line, with no bar cut short. The beat at a loop's end isn't
   played, so a loop that ends on the next dance's first beat doesn't cross the change.
+- A stretch that's refitted in the same pattern, and in step, stays part of its dance. So the beat
+  where they meet isn't a dance's last, and a loop over it can pass however long it is.
 - Bar 1 is the first whole bar, and a pickup is bar 0. A change of pattern begins a new bar, and so
   does a refitted stretch that's out of step with the beats before it.
 - `--keep-before` and `--keep-after` drop the old beat nearest to the end tap if it's within half a

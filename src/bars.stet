@@ -30,6 +30,8 @@ fn bar_count(section: Section) -> Int { bar_within(section, section.last().beat)
 fn begins_bar(section: Section, beat: BeatNumber) -> Bool { section.pattern.step_of(beat) == 0 }
 
 fn ends_bar(section: Section, beat: BeatNumber) -> Bool {
+  claim result == (step(section, beat + 1) == 0)
+
   section.pattern.step_of(beat) == section.pattern.beats_per_bar() - 1
 }
 
@@ -71,6 +73,8 @@ spec fn step(section: Section, beat: Int) -> Int { beat % section.pattern.pulses
 // Whether a dance's last beat, if it lasts until the sample `until`, is within an eighth of what
 // its pulses would take at the tempo of the bar before it. A dance's only beat never is.
 spec fn is_last_beat_full(dance: Section, until: Int) -> Bool {
+  opaque
+
   pattern = dance.pattern
   last = dance.last().beat
   from = max(dance.first().beat, last - pattern.pulses.size)
@@ -80,6 +84,20 @@ spec fn is_last_beat_full(dance: Section, until: Int) -> Bool {
   taken =
     (until - dance.position(last)) * (pattern.pulses_before(last) - pattern.pulses_before(from))
   from < last and 7 * due <= 8 * taken <= 9 * due
+}
+
+fn ends_on_full_beat(dance: Section, until: Sample) -> Bool {
+  claim result == is_last_beat_full(dance, until)
+
+  pattern = dance.pattern
+  last = dance.last()
+  from = max(dance.first().beat, last.beat - pattern.beats_per_bar())
+  if from == last.beat { return false }
+
+  proof sections.anchors_are_hit(dance, dance.anchors.size - 1)
+  due = i128(last.sample - dance.sample_of(from)) * pattern.length_of(last.beat)
+  taken = i128(until - last.sample) * (pattern.pulse_of(last.beat) - pattern.pulse_of(from))
+  7 * due <= 8 * taken <= 9 * due
 }
 
 // Whether the beats that a loop plays are whole bars. They run from `start` to the one before
@@ -108,6 +126,8 @@ pub spec fn are_whole_bars(grid: Grid, start: Beat, end: Beat) -> Bool {
 
 // Whether every pulse from a dance's first beat to its last takes this many samples.
 spec fn is_steady(dance: Section, pulse: Int) -> Bool {
+  opaque
+
   first = dance.first()
   every beat in first.beat..=dance.last().beat {
     dance.position(beat) - first.sample
@@ -117,7 +137,7 @@ spec fn is_steady(dance: Section, pulse: Int) -> Bool {
 
 // How many bars are played from one beat up to a later one, or none if they aren't whole. Within a
 // section, the count may start on any step. Across sections, it has to run from bar line to bar
-// line.
+// line. They aren't whole if a dance's last beat is among them, and isn't full.
 pub fn whole_bars(grid: Grid, start: Beat, end: Beat) -> Int? {
   require grid.has(start), grid.has(end), start.is_before(end)
   claim (result is not none) == are_whole_bars(grid, start, end)
@@ -142,15 +162,19 @@ pub fn whole_bars(grid: Grid, start: Beat, end: Beat) -> Int? {
       late = grid.position(end) - grid.position(start) - count * pattern.pulses.sum() * pulse
       8 * late.abs() <= pattern.length_of(last.number) * pulse
     }
+  } by {
+    if grid.previous(end) is some(last) { steady_beats_keep_time(grid, start, last, end, pulse) }
+  }
+
+  for index in start.section..end.section {
+    next_dance = grid.sections[index + 1]
+    if not ends_on_full_beat(grid.sections[index], next_dance.first().sample) { return none }
   }
 
   last = grid.previous(end) else panic("the start is before it")
   opening = grid.sections[start.section]
   if start.section == last.section {
-    proof patterns.adds_up_by_bars(opening.pattern, start.number)
-
-    // Both ends are on the same step, so the parts of a bar before them cancel out.
-    proof patterns.adds_up_by_bars(opening.pattern, last.number + 1)
+    proof patterns.whole_bars_add_up(opening.pattern, start.number, last.number + 1)
     beats = last.number + 1 - start.number
     per_bar = opening.pattern.beats_per_bar()
     return if beats % per_bar == 0 { beats / per_bar } else { none }
@@ -167,4 +191,35 @@ pub fn whole_bars(grid: Grid, start: Beat, end: Beat) -> Int? {
   }
 
   address_of(grid, last).bar + 1 - address_of(grid, start).bar
+}
+
+// In a steady dance, a loop lasts as long as its pulses do, to an eighth of its last beat.
+proof fn steady_beats_keep_time(grid: Grid, start: Beat, last: Beat, end: Beat, pulse: Int) {
+  require are_whole_bars(grid, start, end), grid.previous(end) == last
+  require start.section == last.section, is_steady(grid.sections[start.section], pulse), pulse >= 0
+  claim {
+    pattern = grid.sections[start.section].pattern
+    pulses = pattern.pulses_before(last.number + 1) - pattern.pulses_before(start.number)
+    late = grid.position(end) - grid.position(start) - pulses * pulse
+    8 * late.abs() <= pattern.length_of(last.number) * pulse
+  }
+
+  if end.section != last.section {
+    steady_last_beat(grid.sections[last.section], grid.position(end), pulse)
+  }
+}
+
+proof fn steady_last_beat(dance: Section, until: Int, pulse: Int) {
+  require is_steady(dance, pulse), is_last_beat_full(dance, until)
+  claim {
+    last = dance.last().beat
+    due = dance.pattern.length_of(last) * pulse
+    7 * due <= 8 * (until - dance.position(last)) <= 9 * due
+  }
+
+  last = dance.last().beat
+  from = max(dance.first().beat, last - dance.pattern.pulses.size)
+  patterns.pulses_rise(dance.pattern, from, last)
+  prove dance.position(last) - dance.position(from)
+    == (dance.pattern.pulses_before(last) - dance.pattern.pulses_before(from)) * pulse
 }

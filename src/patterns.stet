@@ -65,6 +65,19 @@ pub proof fn adds_up_by_bars(pattern: Pattern, beat: Int) {
   if beat > 0 { adds_up_by_bars(pattern, beat - 1) }
 }
 
+// A run of whole bars has each bar's pulses, whichever step it begins on.
+pub proof fn whole_bars_add_up(pattern: Pattern, from: Int, to: Int) {
+  require from >= 0, to >= 0
+  claim if (to - from) % pattern.pulses.size == 0 {
+    pattern.pulses_before(to) - pattern.pulses_before(from)
+      == (to - from) / pattern.pulses.size * pattern.pulses.sum()
+  }
+
+  // Both ends are on the same step, so the parts of a bar before them cancel out.
+  adds_up_by_bars(pattern, from)
+  adds_up_by_bars(pattern, to)
+}
+
 // Every beat lasts at least one pulse.
 pub proof fn pulses_rise(pattern: Pattern, earlier: Int, later: Int) {
   require 0 <= earlier <= later

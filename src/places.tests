@@ -7,6 +7,12 @@ test "a fixed loop spans whole bars only if both ends are exactly on beats" {
   expect Place.fixed_loop(301, 1201).whole_bars(medley()) is none
 }
 
+test "a fixed loop isn't whole bars if it plays a last beat that isn't full" {
+  late = grid([section("2+3", [(0, 0), (3, 700)]), section("2+2", [(0, 1100), (2, 1500)])])
+  expect Place.fixed_loop(0, 500).whole_bars(late) == 1
+  expect Place.fixed_loop(0, each(1100, 1500)).whole_bars(late) is none
+}
+
 // Carries a place from a beat every 100 samples to the medley, and returns its samples there.
 fn carry(place: Place) -> List<Sample> {
   even = grid([section("1+1+1+1", [(0, 0), (30, 3000)])])
