@@ -49,3 +49,19 @@ pub fn Band.tapped(self) -> List<Int> {
 
   samples
 }
+
+// A slow model of each tapped beat's pulse. Every beat's length has to divide 420, so that a pulse
+// is a whole number of 420ths of a sample.
+pub fn plain_pulses(lengths: [Int], gaps: [Int], start: Int) -> List<Int> {
+  List.filled_by(gaps.size, at => gaps[at] * 420 / lengths[(start + at) % lengths.size])
+}
+
+// Whether each of those beats is a stray.
+pub fn plain_strays(lengths: [Int], gaps: [Int], start: Int) -> List<Bool> {
+  pulses = plain_pulses(lengths, gaps, start)
+  List.filled_by(pulses.size, at => {
+    around = if at < 3 { pulses.first_items(7) } else { pulses.first_items(at + 4).last_items(7) }
+    median = around.sorted()[around.size / 2]
+    3 * pulses[at] > 4 * median or 4 * pulses[at] < 3 * median
+  })
+}

@@ -115,35 +115,38 @@ spec fn is_even(pattern: Pattern, tapped: Taps, start: Size) -> Bool {
   }
 }
 
-// The first tap whose beat is over a third longer, or a quarter shorter, than the pulse around it
-// calls for. That pulse is a median of seven beats, so it follows even a sudden change of tempo.
+fn tapped_beat(pattern: Pattern, tapped: Taps, start: Size, index: Size) -> TappedBeat {
+  TappedBeat { gap: gap_after(tapped, index), pulses: pattern.length_of(start + index) }
+}
+
+// Whether the beat from this tap to the next is over a third longer, or a quarter shorter, than the
+// pulse around it calls for. That pulse is a median of seven beats, so it follows even a sudden
+// change of tempo.
+pub fn is_stray(pattern: Pattern, tapped: Taps, start: Size, index: Size) -> Bool {
+  require index < tapped.size - 1
+  claim if is_even(pattern, tapped, start) { not result }
+
+  beat = tapped_beat(pattern, tapped, start, index)
+  width = min(7, tapped.size - 1)
+  from = (index - width / 2).clamp(0, tapped.size - 1 - width)
+  var quicker = 0, slower = 0
+  for at in from..from + width {
+    other = tapped_beat(pattern, tapped, start, at)
+    if beat.is_far_slower(other) { quicker += 1 }
+    if other.is_far_slower(beat) { slower += 1 }
+  }
+
+  median_rank = width / 2  // counting from the quickest
+  quicker > median_rank or slower >= width - median_rank
+}
+
+// The first tap that ends a stray beat.
 fn first_stray(pattern: Pattern, tapped: Taps, start: Size) -> Size? {
   // Even taps are never blamed.
   claim if is_even(pattern, tapped, start) { result is none }
 
-  beats = List.filled_by(tapped.size - 1, index => {
-    TappedBeat { gap: gap_after(tapped, index), pulses: pattern.length_of(start + index) }
-  })
-
-  prove every index in 0..beats.size {
-    beats[index].gap == samples_in(tapped, index)
-      and beats[index].pulses == pulses_in(pattern, start + index)
-  }
-
-  prove if is_even(pattern, tapped, start) {
-    every one in 0..beats.size {
-      every other in 0..beats.size { not beats[one].is_far_slower(beats[other]) }
-    }
-  }
-
-  width = min(7, beats.size)
-  median_rank = width / 2  // counting from the quickest
-  for index, beat in beats {
-    from = (index - width / 2).clamp(0, beats.size - width)
-    nearby = beats[from..from + width]
-    is_too_long = nearby.count(other => beat.is_far_slower(other)) > median_rank
-    is_too_short = nearby.count(other => other.is_far_slower(beat)) >= width - median_rank
-    if is_too_long or is_too_short { return index + 1 }
+  for index in 0..tapped.size - 1 {
+    if is_stray(pattern, tapped, start, index) { return index + 1 }
   }
 
   none

@@ -1,5 +1,5 @@
 import random
-import ./fixtures { Band, pattern, taps_at }
+import ./fixtures { Band, pattern, plain_pulses, plain_strays, taps_at }
 
 fn start_of(pulses: Str, samples: [Int], marked_lines: [Int] = []) -> Size {
   choose(pattern(pulses), taps_at(samples, marked_lines))
@@ -119,11 +119,7 @@ test "a beat that's exactly a third longer, or a quarter shorter, isn't a stray"
   expect start_of("5", [0, 4016, 8032, 11_043, 15_059]) fails :stray_tap(4)
 }
 
-// The tests below compare with a slow model. Every beat's length divides 420, so a pulse is a whole
-// number of 420ths of a sample.
-fn plain_pulses(lengths: [Int], gaps: [Int], start: Int) -> List<Int> {
-  List.filled_by(gaps.size, at => gaps[at] * 420 / lengths[(start + at) % lengths.size])
-}
+// The tests below compare with a slow model.
 
 // Each change is in thousandths of the mean of the two pulses.
 fn plain_change(from: Int, to: Int) -> Int { 2000 * (to - from).abs() / (to + from) }
@@ -140,20 +136,13 @@ fn plain_score(lengths: [Int], gaps: [Int], start: Int, allows_strays: Bool = fa
 }
 
 fn plain_stray(lengths: [Int], gaps: [Int], start: Int) -> Int? {
-  pulses = plain_pulses(lengths, gaps, start)
-  for at, pulse in pulses {
-    around = if at < 3 { pulses.first_items(7) } else { pulses.first_items(at + 4).last_items(7) }
-    median = around.sorted()[around.size / 2]
-    if 3 * pulse > 4 * median or 4 * pulse < 3 * median { return at + 1 }
-  }
-
-  none
+  1 + try plain_strays(lengths, gaps, start).find(true)
 }
 
 type BeatLength = Int where 1 <= it <= 7
 type Lengths = List<BeatLength> where 1 <= it.size <= 4
 
-test "the first stray is the model's" (lengths: Lengths, seed: u64) {
+test "the strays are the model's" (lengths: Lengths, seed: u64) {
   bar = pattern(lengths.map(length => "{length}").join("+"))
   var rng = random.new(seed), samples: List<Int> = [0], gaps = List<Int>()
   for at in 0..16 {
@@ -162,6 +151,8 @@ test "the first stray is the model's" (lengths: Lengths, seed: u64) {
     for start in 0..lengths.size {
       expect first_stray(bar, taps_at(samples), start)
         == plain_stray(lengths.map(length => Int(length)), gaps, start)
+      expect List.filled_by(gaps.size, index => is_stray(bar, taps_at(samples), start, index))
+        == plain_strays(lengths.map(length => Int(length)), gaps, start)
     }
   }
 }
