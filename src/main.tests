@@ -297,6 +297,42 @@ test "a held beat is accepted on request" with scenarios {
   })
 }
 
+test "a pause doesn't slow the grid beyond the taps" with scenarios {
+  with_map(() => {
+    add_looped_map()
+    _ = fit_next_dance(3779)
+
+    // The band plays 300 pulses a minute, and holds the beat on 6600 for two seconds more.
+    write_file(
+      "held",
+      "3600 *\n4000\n4400\n4800\n5400\n5800\n6200\n6600\n9200\n9600\n10000\n10400\n11000\n",
+    )
+    expect output_of("fit n held --pattern 2+2+2+3 --allow-strays") == """
+      2+2+2+3 fits 13 taps. The first is beat 3.1, and the grid has 6 anchors.
+
+      kind  name  was      now      moved
+      loop  last  1.1-3.1  1.1-3.1  +0 ms, -179 ms  outside the taps
+
+      """
+    expect output_of("show n") == """
+      0:20.000 long, 20000 samples at 1000 Hz
+
+      pattern 2+2+2+3
+      anchor  sample      time  pulses/min
+         1.1       0  0:00.000       300.0
+         3.1    3600  0:03.600       300.0
+         4.4    6600  0:06.600        69.2
+         5.1    9200  0:09.200       300.0
+         6.1   11000  0:11.000       300.0
+        11.1   20000  0:20.000
+
+      kind  name  beat     sample  time               length
+      loop  last  1.1-3.1  0-3600  0:00.000-0:03.600  2 bars
+
+      """
+  })
+}
+
 test "bad taps are refused by their line" with scenarios {
   with_map(() => {
     fit_taps = "fit m taps --pattern 2+2+2+3"
