@@ -43,6 +43,24 @@ pub spec fn can_fit(pattern: Pattern, tapped: Taps, start: Size, allows_strays: 
   }
 }
 
+// Whether a tempo is the total time over the total pulses of these tapped beats, less the strays.
+// If they're all strays, they all count.
+spec fn is_tempo_of(
+  tempo: Tempo,
+  pattern: Pattern,
+  tapped: Taps,
+  start: Size,
+  from: Int,
+  to: Int,
+) -> Bool {
+  0 <= from < to < tapped.size and {
+    sound = range_list(from, to).filter(index => not starts.is_stray(pattern, tapped, start, index))
+    counted = if sound.is_empty() { range_list(from, to) } else { sound }
+    tempo.samples == counted.sum(index => starts.samples_in(tapped, index))
+      and tempo.pulses == counted.sum(index => starts.pulses_in(pattern, start + index))
+  }
+}
+
 // Every anchor is a tap, and every other tap is within `tolerance` samples of its beat.
 pub fn fit(pattern: Pattern, tapped: Taps, tolerance: Sample, allows_strays: Bool = false) -> Fit {
   claim if succeeds {
@@ -56,6 +74,14 @@ pub fn fit(pattern: Pattern, tapped: Taps, tolerance: Sample, allows_strays: Boo
   }
 
   claim (fails starts.Problem(:tie(_))) == starts.needs_mark(pattern, tapped, allows_strays)
+
+  // No stray counts toward the tempo at either end, unless all 16 beats there are strays.
+  claim if succeeds {
+    start = result.section.first().beat
+    beats = tapped.size - 1
+    is_tempo_of(result.opening, pattern, tapped, start, 0, min(16, beats))
+      and is_tempo_of(result.closing, pattern, tapped, start, max(beats - 16, 0), beats)
+  }
 
   start = starts.choose(pattern, tapped, allows_strays)
   points = List.filled_by(tapped.size, index => Anchor {

@@ -68,6 +68,29 @@ test "the tempo beyond the taps is the average of just the 16 beats at that end"
     == List.filled_by(10, at => 101 * at) + samples + List.filled_by(10, at => end + 102 * (at + 1))
 }
 
+type Pause = Int where 101 <= it <= 100_000
+
+test "beyond the taps, a steady band keeps its tempo wherever and however long it pauses" (
+  pause: Pause,
+) {
+  // With only two beats, nothing says which is the stray.
+  for count in [3, 4, 8, 16, 17, 33] {
+    for held in 0..count {
+      samples = List.filled_by(count + 1, at => {
+        900 + 100 * pattern("2+2+2+3").pulse_of(at) + if at > held { pause } else { 0 }
+      })
+
+      end = samples[count]
+      beats = fit(pattern("2+2+2+3"), taps_at(samples, [1]), 0, allows_strays: true)
+        .extended_backward()
+        .extended_forward(end + 900)
+        .beats()
+      expect beats.first_items(5) == [0, 200, 400, 600, 900]
+      expect beats.size == count + 9 and beats.last() == end + 900
+    }
+  }
+}
+
 test "taps that are closer than their pulses are refused" {
   expect fit(pattern("4"), taps_at([0, 4, 7]), 0) fails TooClose { line: 3 }
 }

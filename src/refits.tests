@@ -1,4 +1,5 @@
-import ./fixtures { grid, pattern, section, taps_at }
+import random
+import ./fixtures { grid, pattern, plain_strays, section, taps_at }
 import ./grids { Beat }
 import ./patterns
 
@@ -213,6 +214,7 @@ fn expect_agreement(requests: [Request], first_steps: [Int]) {
   for index, asked in requests {
     outcome = refit(map, asked)
     expect_beats(plain_beats(map), plain_beats(outcome.map), asked, first_steps[index])
+    expect_tempos(plain_beats(outcome.map), asked, first_steps[index])
     expect_places(map, outcome)
     expect_rows(map, outcome, asked)
     map = outcome.map
@@ -250,6 +252,47 @@ fn expect_beats(was: [PlainBeat], now: [PlainBeat], asked: Request, first_step: 
   if asked.keeps_after {
     kept = without_stand_in(was, last, last - tapped[tapped.size - 2].sample)
     expect steps_in(now, last + 1, 6000) == steps_in(kept, last + 1, 6000)
+  }
+}
+
+data PlainGap { samples: Int, pulses: Int, is_stray: Bool }
+
+// The total samples and pulses of the beats that count toward the tempo at one end.
+fn plain_tempo(edge: [PlainGap]) -> (Int, Int) {
+  counted = edge.filter(gap => not gap.is_stray or edge.all(other => other.is_stray))
+  (counted.sum(gap => gap.samples), counted.sum(gap => gap.pulses))
+}
+
+// Each beat beyond the taps is where the tempo of that end puts it. It's rounded twice, once for
+// the anchor at the track's end and once between the anchors, so it's within two samples.
+fn expect_tempos(now: [PlainBeat], asked: Request, first_step: Int) {
+  taps = asked.tapped.map(tap => Int(tap.sample))
+  lengths = asked.pattern.pulses.map(length => Int(length))
+  times = List.filled_by(taps.size - 1, at => taps[at + 1] - taps[at])
+  strays = plain_strays(lengths, times, first_step)
+  gaps = List.filled_by(times.size, at => PlainGap {
+    samples: times[at],
+    pulses: lengths[(first_step + at) % lengths.size],
+    is_stray: strays[at],
+  })
+
+  if not asked.keeps_before {
+    (samples, pulses) = plain_tempo(gaps.first_items(16))
+    var elapsed = 0
+    for beat in now.filter(beat => beat.sample < taps[0]).reversed() {
+      elapsed += beat.pulses
+      expect ((taps[0] - beat.sample) * pulses - elapsed * samples).abs() < 2 * pulses
+    }
+  }
+
+  if not asked.keeps_after {
+    (samples, pulses) = plain_tempo(gaps.last_items(16))
+    last = taps[taps.size - 1]
+    var elapsed = 0
+    for beat in now.filter(beat => beat.sample >= last) {
+      expect ((beat.sample - last) * pulses - elapsed * samples).abs() < 2 * pulses
+      elapsed += beat.pulses
+    }
   }
 }
 
@@ -308,6 +351,32 @@ fn expect_rows(map: BeatMap, outcome: Outcome, asked: Request) {
 
 test "any run of fits agrees with the model" (attempts: [Attempt; 3]) {
   expect_agreement(attempts.map(attempt => attempt.request()), [0, 0, 0])
+}
+
+type BeatCount = Int where 1 <= it <= 40
+
+test "so does a long run of taps, with pauses and rushed beats anywhere in it" (
+  lengths: Lengths,
+  first: FirstTap,
+  count: BeatCount,
+  seed: u64,
+) {
+  var rng = random.new(seed), samples: List<Int> = [first]
+  for at in 0..count {
+    pulse = [4, 7, 9, 10, 10, 10, 10, 11, 12, 14, 30][rng.below(11)]
+    samples.push(samples[at] + lengths[at % lengths.size] * pulse)
+  }
+
+  // The mark is on the second tap, so that the first is on the bar's last step.
+  pulses = lengths[1..] + lengths[..1]
+  asked = Request {
+    pattern: Pattern { pulses: pulses.map(length => patterns.Pulses(length)) },
+    tapped: taps_at(samples, [2]),
+    tolerance: 3,
+    allows_strays: true,
+  }
+
+  expect_agreement([asked], [lengths.size - 1])
 }
 
 table Dance   | pulses: Str {

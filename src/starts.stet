@@ -97,11 +97,11 @@ fn TappedBeat.is_far_slower(self, other: TappedBeat) -> Bool {
 }
 
 // The samples from one tap to the next, and the pulses that the pattern gives that beat.
-spec fn samples_in(tapped: Taps, index: Int) -> Int {
+pub spec fn samples_in(tapped: Taps, index: Int) -> Int {
   if 0 <= index < tapped.size - 1 { tapped[index + 1].sample - tapped[index].sample } else { 0 }
 }
 
-spec fn pulses_in(pattern: Pattern, beat: Int) -> Int {
+pub spec fn pulses_in(pattern: Pattern, beat: Int) -> Int {
   if beat >= 0 { pattern.pulses[beat % pattern.pulses.size] } else { 0 }
 }
 
