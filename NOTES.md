@@ -12,8 +12,6 @@
 - **Should a mark win over taps that fit another start far better?** It does, unless it makes a
   stray. So with beats as alike as 3+3+4, a mark on the wrong line may be accepted. It could be
   refused.
-- **Should a pause slow the grid beyond the taps?** An allowed stray among the 16 beats at an end is
-  averaged in with the rest. It could be left out.
 - **Must a steady grid of any length be cut cheaply?** `--keep-before` and `--keep-after` visit each
   beat of the span that they cut, and may add an anchor every few bars to hold those beats still.
   That suits a night's music, but not years of it. Avoiding it needs a new file layout, or a much
@@ -29,6 +27,7 @@
 6. After a fit, I'm told of every loop that doesn't span whole bars, including one that plays a
    dance's last beat that isn't full.
 7. My file is never left half changed, and a damaged one is never taken for a good one.
+8. A stray never counts toward the tempo beyond my taps, unless all of the beats at that end are strays.
 
 ## Other rules
 - A start is scored by how much the pulse changes from beat to beat, squared and added up. Another
@@ -36,6 +35,8 @@
   `--allow-strays`, a change of over a third counts as a third, so a pause's length picks no start.
 - A tap is a stray if its pulse is over a third longer, or a quarter shorter, than the median of the
   seven beats around it. A mark doesn't excuse a stray, and `--allow-strays` doesn't settle a tie.
+- With fewer than seven beats, the median is of them all, and of two in the middle it's the slower.
+  So with only three taps and a pause, the other beat is the stray, and the pause sets the tempo.
 - A mark is blamed for a stray only if another start has none, and fits clearly better. Otherwise
   the line that's named is where the start that holds out longest goes wrong. That may be too late
   by a bar or so.
@@ -43,8 +44,7 @@
   all clock times. Several marks have to be whole bars apart.
 - Between two anchors the pulse is steady, and a beat is rounded down to a whole sample. A clock time
   is rounded to the nearest sample.
-- The tempo beyond the taps is the average of the 16 beats at that end. The report says "outside the
-  taps" of a cue or a loop that was moved to such a beat.
+- The report says "outside the taps" of a cue or a loop that was moved to a new beat beyond them.
 - Of two beats that are as near, a cue goes to the earlier. A tied loop's ends move as cues do. If
   they'd meet, the loop keeps one beat.
 - A fixed loop spans whole bars only if both its ends are exactly on beats. A loop across a change of

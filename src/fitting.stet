@@ -8,7 +8,7 @@ import ./tempos { Tempo }
 // The tap on this line leaves the beat before it less than a sample for each pulse.
 pub data TooClose { line: Size }
 
-// The tempo beyond the taps is the average of this many beats at that end.
+// The tempo beyond the taps is the average of this many beats at that end, less any strays.
 const edge_beats = 16
 
 pub type Fit {
@@ -109,8 +109,23 @@ pub fn fit(pattern: Pattern, tapped: Taps, tolerance: Sample, allows_strays: Boo
   reach = min(edge_beats, last)
   Fit {
     section,
-    opening: Tempo.between(pattern, points[0], points[reach]),
-    closing: Tempo.between(pattern, points[last - reach], points[last]),
+    opening: edge_tempo(pattern, tapped, start, 0, reach),
+    closing: edge_tempo(pattern, tapped, start, last - reach, last),
+  }
+}
+
+// The tempo of the beats from one tap to a later one. It's taken from the taps and not the anchors,
+// so that the tolerance doesn't change it.
+fn edge_tempo(pattern: Pattern, tapped: Taps, start: Size, from: Size, to: Size) -> Tempo {
+  require from < to < tapped.size
+  claim is_tempo_of(result, pattern, tapped, start, from, to)
+
+  beats = List.filled_by(to - from, at => from + at)
+  sound = beats.filter(index => not starts.is_stray(pattern, tapped, start, index))
+  counted = if sound.is_empty() { beats } else { sound }
+  Tempo {
+    pulses: counted.sum(index => pattern.length_of(start + index)),
+    samples: counted.sum(index => tapped[index + 1].sample - tapped[index].sample),
   }
 }
 

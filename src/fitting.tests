@@ -68,6 +68,42 @@ test "the tempo beyond the taps is the average of just the 16 beats at that end"
     == List.filled_by(10, at => 101 * at) + samples + List.filled_by(10, at => end + 102 * (at + 1))
 }
 
+// The tempos before and after taps that are these gaps apart, with one pulse to a beat.
+fn edge_tempos(gaps: [Int]) -> (Tempo, Tempo) {
+  samples = List.filled_by(gaps.size + 1, at => gaps[..at].sum())
+  fitted = fit(pattern("1"), taps_at(samples), 0, allows_strays: true)
+  (fitted.opening, fitted.closing)
+}
+
+test "a stray that's too long or too short is left out, and no other beat takes its place" {
+  gaps = [100, 900] + List.filled(14, 100) + [120] + List.filled(14, 110) + [20, 110]
+  expect edge_tempos(gaps)
+    == (Tempo { pulses: 15, samples: 1500 }, Tempo { pulses: 15, samples: 1650 })
+}
+
+test "strays are found over all the taps, so the first beat of a new tempo isn't one" {
+  gaps = List.filled(15, 100) + List.filled(15, 200)
+  expect edge_tempos(gaps)
+    == (Tempo { pulses: 16, samples: 1700 }, Tempo { pulses: 16, samples: 3100 })
+}
+
+test "if every beat at an end is a stray, they all count" {
+  all_strays = Tempo { pulses: 9, samples: 1100 }
+  expect edge_tempos([50, 200, 50, 50, 100, 200, 200, 200, 50]) == (all_strays, all_strays)
+
+  // Here the first 16 are strays, and so are 8 of the last 16.
+  gaps: List<Int> = [
+    50, 50, 200, 50, 200, 100, 200, 50, 200, 50, 200, 50, 200, 50, 200, 50, 200, 50,
+  ]
+  expect edge_tempos(gaps + List.filled(7, 200))
+    == (Tempo { pulses: 16, samples: 1900 }, Tempo { pulses: 8, samples: 1600 })
+}
+
+test "of just two beats that are far apart in tempo, the quicker is the stray" {
+  slower = Tempo { pulses: 1, samples: 900 }
+  expect edge_tempos(each([100, 900], [900, 100])) == (slower, slower)
+}
+
 type Pause = Int where 101 <= it <= 100_000
 
 test "beyond the taps, a steady band keeps its tempo wherever and however long it pauses" (
