@@ -1,23 +1,5 @@
 # Notes
 
-## Open questions about the spec
-- **Where does a cue that's tied to a beat go when the grid is replaced?** It could keep its number
-  (bar 12, beat 3) or its place in the music. The old grid is wrong, so its numbers mean little, and
-  the cue goes to the new beat that's nearest in time.
-- **How close is "equally well"?** Taps by hand never tie exactly, so a near tie counts as a tie.
-- **Is it a tie if the taps suit neither start?** If each of the tied starts has a stray, a mark
-  wouldn't help, so the stray is reported first. Once it's mended or allowed, the mark is asked for.
-- **Must a loop of whole bars begin on a bar's first beat?** Here it needn't. One from beat 2 to
-  beat 2 of a later bar keeps the dancers in step too.
-- **Should a mark win over taps that fit another start far better?** It does, unless it makes a
-  stray. So with beats as alike as 3+3+4, a mark on the wrong line may be accepted. It could be
-  refused.
-- **Must a steady grid of any length be cut cheaply?** `--keep-before` and `--keep-after` visit each
-  beat of the span that they cut, and may add an anchor every few bars to hold those beats still.
-  That suits a night's music, but not years of it. Avoiding it needs a new file layout, or a much
-  harder search for anchors.
-- **What is the file's layout?** The spec gives none, so this program defines it, and reads no other.
-
 ## Rules that must always hold
 1. Every beat is on a whole sample, later than the beat before it.
 2. Every anchor is hit exactly.
@@ -33,6 +15,10 @@
 - A start is scored by how much the pulse changes from beat to beat, squared and added up. Another
   start ties with the best if it scores no more than twice as much, plus one slip of 5%. With
   `--allow-strays`, a change of over a third counts as a third, so a pause's length picks no start.
+- A near tie counts as a tie, since taps by hand never tie exactly. If each of the tied starts has a
+  stray, the stray is reported first. Once it's mended or allowed, the mark is asked for.
+- A mark wins unless it makes a stray, even over taps that fit another start far better. So with
+  beats as alike as 3+3+4, a mark on the wrong line may be accepted.
 - A tap is a stray if its pulse is over a third longer, or a quarter shorter, than the median of the
   seven beats around it. A mark doesn't excuse a stray, and `--allow-strays` doesn't settle a tie.
 - With fewer than seven beats, the median is of them all, and of two in the middle it's the slower.
@@ -45,8 +31,11 @@
 - Between two anchors the pulse is steady, and a beat is rounded down to a whole sample. A clock time
   is rounded to the nearest sample.
 - The report says "outside the taps" of a cue or a loop that was moved to a new beat beyond them.
-- Of two beats that are as near, a cue goes to the earlier. A tied loop's ends move as cues do. If
-  they'd meet, the loop keeps one beat.
+- A tied cue keeps its place in the music, and not its number: it goes to the new beat that's nearest
+  in time, or the earlier of two that are as near. A tied loop's ends move as cues do. If they'd
+  meet, the loop keeps one beat.
+- Within one dance, a loop of whole bars needn't begin on a bar's first beat. It may run from beat 2
+  to beat 2 of a later bar.
 - A fixed loop spans whole bars only if both its ends are exactly on beats. A loop across a change of
   pattern has to run from bar line to bar line, with no bar cut short. The beat at a loop's end isn't
   played, so a loop that ends on the next dance's first beat doesn't cross the change.
@@ -55,8 +44,12 @@
 - Bar 1 is the first whole bar, and a pickup is bar 0. A change of pattern begins a new bar, and so
   does a refitted stretch that's out of step with the beats before it.
 - `--keep-before` and `--keep-after` drop the old beat nearest to the end tap if it's within half a
-  beat of it. Where they cut between two anchors, they add anchors to hold the kept beats still.
+  beat of it. Where they cut between two anchors, they add anchors to hold the kept beats still,
+  perhaps one every few bars.
+- Cutting years of steady grid may run out of memory. The map has to be unharmed, and README.md has
+  to say so.
 - Cues and loops share one set of names, compared byte for byte. A name that's taken is refused, and
   `new` never overwrites a file.
+- This program defines the file's layout, which README.md gives, and reads no other.
 - A file holds sample numbers below 2^48, rates below 2^32 and beats of 1 to 255 pulses. Each pulse
   needs at least one sample. A cue, a beat or a loop's end may be at the very end of the track.
