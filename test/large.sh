@@ -26,8 +26,22 @@ awk '$1 - $2 > 1103 || $2 - $1 > 1103 { print "over 25 ms from its tap:", $0; ex
 head -n 100 taps | "$PROGRAM" fit steady.beats - --pattern 2+2+2+3 --keep-after > /dev/null
 "$PROGRAM" beats steady.beats | tail -n 800000 | cut -f 2 | cmp - kept
 
+# After a million beats, the next dance comes in late by nearly a quarter of a beat.
+end=$(tail -n 1 taps)
+"$PROGRAM" new medley.beats --length "$((end + 100000))"
+"$PROGRAM" fit medley.beats taps --pattern 2+2+2+3 --tolerance 0 > /dev/null
+"$PROGRAM" loop medley.beats all --beats 1.1 250001.1
+printf '%s *\n%s\n' "$((end + 33000))" "$((end + 49000))" > late
+"$PROGRAM" fit medley.beats late --pattern 2+3 --keep-before | grep -q 'It was 250,000 bars'
+
 "$PROGRAM" new longest.beats --length 281474976710655
 "$PROGRAM" cue longest.beats far --beat 3000000000.1
 "$PROGRAM" cue longest.beats end --at 281474976710655
 "$PROGRAM" fit longest.beats taps --pattern 2+2+2+3 | grep -q 'far .* outside the taps'
 "$PROGRAM" show longest.beats | grep -q 'end  *fixed  *281474976710655 '
+
+# A pause of a minute at each end of the taps doesn't slow the rest of that track.
+awk '{ printf "%.0f\n", 44100000 + $1 + 2646000 * ((NR > 5) + (NR > 999995)) }' taps > paused
+"$PROGRAM" fit longest.beats paused --pattern 2+2+2+3 --allow-strays > /dev/null
+"$PROGRAM" show longest.beats | awk 'NF == 4 && $1 ~ /^[0-9]/ { print $4 }' > tempos
+test "$(head -n 1 tempos) $(tail -n 1 tempos)" = "330.1 296.1"
