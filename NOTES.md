@@ -9,7 +9,8 @@
 6. After a fit, I'm told of every loop that doesn't span whole bars, including one that plays a
    dance's last beat that isn't full.
 7. My file is never left half changed, and a damaged one is never taken for a good one.
-8. A stray never counts toward the tempo beyond my taps, unless all of the beats at that end are strays.
+8. A stray never counts toward the tempo beyond my taps, unless all of the beats at that end are
+   strays.
 
 ## Other rules
 - A start is scored by how much the pulse changes from beat to beat, squared and added up. Another
@@ -31,9 +32,9 @@
 - Between two anchors the pulse is steady, and a beat is rounded down to a whole sample. A clock time
   is rounded to the nearest sample.
 - The report says "outside the taps" of a cue or a loop that was moved to a new beat beyond them.
-- A tied cue keeps its place in the music, and not its number: it goes to the new beat that's nearest
-  in time, or the earlier of two that are as near. A tied loop's ends move as cues do. If they'd
-  meet, the loop keeps one beat.
+- A tied cue keeps its place in the music, and not its number: it goes to the new beat that's
+  nearest in time, or the earlier of two that are as near. A tied loop's ends move as cues do. If
+  they'd meet, the loop keeps one beat.
 - Within one dance, a loop of whole bars needn't begin on a bar's first beat. It may run from beat 2
   to beat 2 of a later bar.
 - A fixed loop spans whole bars only if both its ends are exactly on beats. A loop across a change of
