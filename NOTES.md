@@ -11,6 +11,10 @@
 7. My file is never left half changed, and a damaged one is never taken for a good one.
 8. A stray never counts toward the tempo beyond my taps, unless all of the beats at that end are
    strays.
+9. From my first tap to my last, every beat is for a tap that I made, or one that I'm told was added.
+   I'm told of every tap that's dropped.
+10. `--mend` never drops my first tap, my last or a marked one.
+11. Taps that fit without a stray give the same map with or without `--mend`.
 
 ## Other rules
 - A start is scored by how much the pulse changes from beat to beat, squared and added up. Another
@@ -26,7 +30,7 @@
   So with only three taps and a pause, the other beat is the stray, and the pause sets the tempo.
 - A mark is blamed for a stray only if another start has none, and fits clearly better. Otherwise
   the line that's named is where the start that holds out longest goes wrong. That may be too late
-  by a bar or so.
+  by a bar or so. The refusal mentions `--mend`.
 - There have to be two taps or more, in order and inside the track. They're all sample numbers or
   all clock times. Several marks have to be whole bars apart.
 - Between two anchors the pulse is steady, and a beat is rounded down to a whole sample. A clock time
@@ -54,3 +58,26 @@
 - This program defines the file's layout, which README.md gives, and reads no other.
 - A file holds sample numbers below 2^48, rates below 2^32 and beats of 1 to 255 pulses. Each pulse
   needs at least one sample. A cue, a beat or a loop's end may be at the very end of the track.
+
+## Rules of `--mend`
+- A bar's worth is as many taps as the pattern has beats. Nothing is mended under three bars' worth,
+  or if any start leaves my taps no stray, even a start that a mark rules out.
+- The usual pulse at a tap comes from my taps up to six bars' worth either side of it. Among those,
+  each is timed to the one a bar's worth later. The median, or the longer of two middle ones, is
+  divided by the pattern's pulses, and isn't rounded.
+- A reading gives my first tap a step, and follows the pattern to my last. Between one kept tap and
+  the next it may make one mend: drop one tap, add up to eight, or both. It keeps every marked tap,
+  on a bar's first beat.
+- The stretch from one kept tap to the next is due to last its beats' pulses, at its first tap's usual
+  pulse. It's off if it misses that by over a quarter of the pattern's shortest beat, at that pulse.
+  A mended stretch may not be off. Added taps share it by pulses, each rounded down to a sample.
+- The best reading has the fewest mends plus off stretches, then the fewest off stretches, then the
+  fewest dropped taps, then the least sum of the squares of its stretches' misses, in samples.
+- It refuses if no reading obeys the marks, or else if the best has more than one mend for each full
+  three bars' worth of my taps. Otherwise, if the best readings give different taps, it asks for a
+  mark if they start on different steps, and else names the first line where they differ.
+- The mended taps are fitted as if I'd tapped them, so their start is chosen afresh. An added tap is
+  blamed as the next kept line. It's never suggested for a mark: a tap whole bars later is.
+- The report begins with each tap dropped or added, in order of time, and the dropped one first if
+  they're equal. Each stray that was let through comes next, even if nothing was mended.
+- My tap file is never written.
