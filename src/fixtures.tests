@@ -65,3 +65,10 @@ pub fn plain_strays(lengths: [Int], gaps: [Int], start: Int) -> List<Bool> {
     3 * pulses[at] > 4 * median or 4 * pulses[at] < 3 * median
   })
 }
+
+// A slow model of the usual bar at one tap, which is the usual pulse times the pattern's pulses.
+pub fn plain_usual_bar(samples: [Int], steps: Int, at: Int) -> Int {
+  near = samples[max(at - 6 * steps, 0)..min(at + 6 * steps + 1, samples.size)]
+  bars = List.filled_by(near.size - steps, index => near[index + steps] - near[index])
+  bars.sorted()[bars.size / 2]
+}
