@@ -3,6 +3,7 @@
 //
 // The best way on from a kept tap depends only on its step. So the search works back from the last
 // tap, and notes the best ways on from each tap on each step.
+import ./sections { Sample }
 import ./stretches { Ruler, Stretch, Way }
 
 // No reading puts the mark on this line, and all the later ones, on first beats.
@@ -96,11 +97,45 @@ fn cheapest(ruler: Ruler, costs: [List<Cost?>], from: Size, step: Size) -> (Cost
 }
 
 // The stretches by which the best readings go on from this tap, if they keep it on this step.
-pub fn Readings.stretches(self, from: Size, step: Size) -> List<Stretch> {
+fn Readings.stretches(self, from: Size, step: Size) -> List<Stretch> {
   ways = @best_ways[from * @ruler.pattern.pulses.size + step]
   Way.all.filter_map(way => if (ways & bit(way)) != 0 {
     @ruler.stretch(from, step, way)
   } else {
     none
   })
+}
+
+// The taps that come after a kept one: any that are added, and then the next that's kept.
+pub data Move { added: List<Sample>, to: Size }
+
+// What all the best readings do after this tap, or none if they differ. `steps` has the steps that
+// they keep it on, and is left with those of the next kept tap.
+pub fn Readings.shared_move(self, from: Size, edit steps: List<Size>) -> Move? {
+  var shared: Move? = none, next_steps = List<Size>()
+  for step in steps {
+    for stretch in @stretches(from, step) {
+      move = Move { added: @ruler.added_samples(from, step, stretch), to: stretch.to }
+      if shared is some(other) and other != move { return none }
+      shared = move
+      next_steps.push(@ruler.pattern.step_of(step + stretch.beats))
+    }
+  }
+
+  next_steps.sort()
+  next_steps.dedup()
+  steps = next_steps
+  shared
+}
+
+// The line of the first tap that a best reading from this step keeps on a bar's first beat.
+pub fn Readings.first_bar_line(self, first_step: Size) -> Size? {
+  var from = 0, step = first_step
+  while step != 0 {
+    stretch = try @stretches(from, step).first()
+    from = stretch.to
+    step = @ruler.pattern.step_of(step + stretch.beats)
+  }
+
+  @ruler.tapped[from].line
 }

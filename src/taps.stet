@@ -2,7 +2,8 @@
 import ./sections { Sample }
 import ./times { Rate, Time }
 
-pub data Tap { line: Size, sample: Sample, is_marked: Bool = false }
+// A tap that a mend added has the line of the next tap that was kept, which is blamed for it.
+pub data Tap { line: Size, sample: Sample, is_marked: Bool = false, is_added: Bool = false }
 
 // Two taps or more, each later than the one before.
 pub type Taps = List<Tap>

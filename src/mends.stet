@@ -1,0 +1,66 @@
+// Mends missed, doubled and mistimed taps, as the best reading of them says to.
+import ./patterns { Pattern }
+import ./readings { Move, Readings }
+import ./sections { Sample }
+import ./starts
+import ./stretches { Ruler }
+import ./taps { Tap, Taps }
+
+// It takes this many bars' worth of taps to allow each mend.
+const bars_per_mend = 3
+
+pub type Change = dropped(Tap) | added(sample: Sample, after_line: Size)
+
+// The changes are in order of time.
+pub data Mended { tapped: Taps, changes: List<Change> = [] }
+
+pub type Problem = too_many(needed: Size, allowed: Size) | readings_differ(line: Size)
+
+pub fn mend(pattern: Pattern, tapped: Taps) -> Mended {
+  allowed = tapped.size / (bars_per_mend * pattern.pulses.size)
+  if allowed == 0 or not starts.always_strays(pattern, tapped) { return Mended { tapped } }
+
+  best = readings.best(Ruler(pattern, tapped))
+  if best.mends > allowed { fail Problem.too_many(best.mends, allowed) }
+  follow(best)
+}
+
+// Makes the mends that all of these readings agree on, or fails if they don't agree.
+fn follow(best: Readings) -> Mended {
+  tapped = best.ruler.tapped
+  var mended: List<Tap> = [tapped[0]], changes = List<Change>()
+  var from = 0, steps = copy best.first_steps
+  while from < tapped.size - 1 {
+    move = best.shared_move(from, edit steps) else {
+      if best.first_steps.size == 1 { fail Problem.readings_differ(tapped[from + 1].line) }
+      lines = best.first_steps.filter_map(step => best.first_bar_line(step))
+      fail starts.Problem.tie(Set.of(lines).keys().sorted())
+    }
+
+    next = tapped[move.to]
+    mended.append(move.added.map(sample => Tap { line: next.line, sample, is_added: true }))
+    mended.push(next)
+    changes.append(changes_in(tapped, from, move))
+    from = move.to
+  }
+
+  // Where a pulse is less than a sample, rounding can put an added tap on the one before it.
+  for index in 1..mended.size {
+    if mended[index].sample <= mended[index - 1].sample {
+      fail taps.BadTap { line: mended[index].line, problem: :out_of_order }
+    }
+  }
+
+  Mended { tapped: mended, changes }
+}
+
+// What a move changes, in order of time. A dropped tap comes before one that's added in its place.
+fn changes_in(tapped: Taps, from: Size, move: Move) -> List<Change> {
+  var changes = move.added.map(sample => Change.added(sample, tapped[from].line))
+  if move.to > from + 1 {
+    dropped = tapped[from + 1]
+    changes.insert(move.added.count(sample => sample < dropped.sample), :dropped(dropped))
+  }
+
+  changes
+}
