@@ -176,6 +176,17 @@ fn stray_tap(pattern: Pattern, tapped: Taps) -> Problem {
   :stray_tap(tapped[index].line)
 }
 
+// The first line that begins a bar from this start. An added tap has no line to mark, and with less
+// than a bar of taps, a start may put no tap on a first beat.
+fn line_to_mark(pattern: Pattern, tapped: Taps, start: Size) -> Size? {
+  steps = pattern.pulses.size
+  for index in (steps - start) % steps..tapped.size by steps {
+    if not tapped[index].is_added { return tapped[index].line }
+  }
+
+  none
+}
+
 fn start_from_taps(pattern: Pattern, tapped: Taps, allows_strays: Bool) -> Size {
   claim if succeeds {
     is_clear_winner(pattern, tapped, result, allows_strays)
@@ -204,9 +215,7 @@ fn start_from_taps(pattern: Pattern, tapped: Taps, allows_strays: Bool) -> Size 
   }
 
   if found.size > 1 {
-    // With less than a bar of taps, a start may put no tap on a first beat.
-    steps = pattern.pulses.size
-    first_beats = found.filter_map(start => tapped.get((steps - start) % steps)?.line)
+    first_beats = found.filter_map(start => line_to_mark(pattern, tapped, start))
     fail Problem.tie(first_beats.sorted())
   }
 

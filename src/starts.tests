@@ -1,5 +1,6 @@
 import random
 import ./fixtures { Band, pattern, plain_pulses, plain_strays, taps_at }
+import ./taps { Tap }
 
 fn start_of(pulses: Str, samples: [Int], marked_lines: [Int] = []) -> Size {
   choose(pattern(pulses), taps_at(samples, marked_lines))
@@ -59,6 +60,12 @@ test "marking a line that a tie suggests settles it" (dance: Dance, step: u8, se
     (Int(step) + line - 1) % pattern(dance.pulses).pulses.size == 0
       and (start_of(doubled, samples, [line]) + line - 1) % pattern(doubled).pulses.size == 0
   })
+}
+
+test "a tie suggests no added tap, but the one a bar later" {
+  var tapped = copy taps_at(Band { pulses: "2" }.tapped())[..]
+  tapped[1] = Tap { line: 3, sample: tapped[1].sample, is_added: true }
+  expect choose(pattern("2+2+2"), tapped) fails :tie([1, 3, 5])
 }
 
 test "a near tie is a tie" {
