@@ -8,8 +8,10 @@ import ./fitting
 import ./grids { Beat, Grid }
 import ./listings
 import ./map_files
+import ./mends
 import ./patterns { Pattern }
 import ./places { Place }
+import ./readings
 import ./refits { Request }
 import ./sections { Sample }
 import ./starts
@@ -53,6 +55,7 @@ data FitOptions {
   pattern: Pattern,  // each beat's pulses, as in 2+2+2+3
   first_beat: Size?,  // the tap on this line begins a bar, as does one with a * after it
   tolerance: Time = :nanoseconds(25_000_000),  // how far a beat may be from its tap
+  mend: Bool,  // mend missed, doubled and mistimed taps, and say which
   allow_strays: Bool,  // accept beats that are far too long or short, as at a pause
   keep_before: Bool,  // keep the old beats before the first tap
   keep_after: Bool,  // keep the old beats after the last tap
@@ -146,7 +149,13 @@ fn LoopOptions.place(self, map: BeatMap) -> Place {
 spec fn is_asked_for(request: Request, map: BeatMap, tap_text: Str, options: FitOptions) -> Bool {
   request.pattern == options.pattern
     and taps.read(tap_text, map.rate, map.length, options.first_beat) returns tapped
-    and request.tapped == tapped
+    and if options.mend {
+      mends.mend(options.pattern, tapped) returns mended
+        and request.tapped == mended.tapped
+        and request.changes == mended.changes
+    } else {
+      request.tapped == tapped and request.changes is none
+    }
     and options.tolerance.to_sample(map.rate) == request.tolerance
     and request.allows_strays == options.allow_strays
     and request.keeps_before == options.keep_before
@@ -157,13 +166,19 @@ spec fn is_asked_for(request: Request, map: BeatMap, tap_text: Str, options: Fit
 fn refit(edit map: BeatMap, tap_text: Str, options: FitOptions) -> Text {
   claim before refits.refit(was, request) { is_asked_for(request, was, tap_text, options) }
 
-  request = Request {
+  var request = Request {
     pattern: options.pattern,
     tapped: taps.read(tap_text, map.rate, map.length, options.first_beat),
     tolerance: sample_at(options.tolerance, map.rate),
     allows_strays: options.allow_strays,
     keeps_before: options.keep_before,
     keeps_after: options.keep_after,
+  }
+
+  if options.mend {
+    mended = mends.mend(request.pattern, request.tapped)
+    request.tapped = mended.tapped
+    request.changes = mended.changes
   }
 
   outcome = refits.refit(map, request)
@@ -277,6 +292,11 @@ fn main() -> u8 {
       taps.TooFew(_) => report(1, "it takes at least two taps")
       fitting.TooClose(close) =>
         report(1, "taps, line {close.line}: this beat has fewer samples than pulses")
+      readings.MarksDisagree(mark) => report(
+        1,
+        "taps, line {mark.line}: no mending puts this mark a whole number of bars before the next",
+      )
+      mends.Problem(problem) => report(1, problem.message())
       starts.Problem(problem) => report(if problem is :tie(_) { 3 } else { 1 }, problem.message())
       Failure(:bad_file(message)) => report(2, message)
       io.Error(error) => report(2, "{error.unquoted()}")

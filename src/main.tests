@@ -364,6 +364,150 @@ test "bad taps are refused by their line" with scenarios {
   })
 }
 
+// Writes these taps to the file `slips`, one on each line. A * stays with the time before it.
+fn write_slips(times: Str) {
+  write_file("slips", times.replace(" *", "*").replace(" ", "\n") + "\n")
+}
+
+// Starts with the map m: 20 seconds at 1,000 Hz, with beats of 480, and a cue on one of them.
+fn with_cued_map(scene: fn()) {
+  scenarios.run(main, autostart: false, () => {
+    succeed("new m --length 20000 --rate 1000 --bpm 125")
+    succeed("cue m gelin --beat 4.2")
+    scene()
+  })
+}
+
+test "a doubled tap and a missed one are mended, and reported by their lines" with scenarios {
+  with_cued_map(() => {
+    write_slips(
+      "#karsilama 1400 1800 2400 2800 3200 3600 4200 4230 4600 5000 5400 6000 6800 7200 7800 8200 8600 9000 9600 10000 10400 10800 11400 11800 12200"
+    )
+    before = (read_file_bytes("m"), read_file_bytes("slips"))
+    expect output_of("fit m slips --pattern 2+2+2+3 --mend --dry-run") == """
+      Dropped line 9 (0:04.230).
+      Added 0:06.400 after line 13.
+
+      2+2+2+3 fits 25 taps. The first is beat 1.3, and the grid has 4 anchors.
+
+      kind  name   was  now  moved
+      cue   gelin  4.2  4.2  +160 ms
+
+      This was a dry run, so nothing was saved.
+
+      """
+    expect read_file_bytes("m") == before.0
+
+    // The map is the one that the right taps give, and the taps' file is left alone.
+    _ = output_of("fit m slips --pattern 2+2+2+3 --mend")
+    expect read_file_bytes("slips") == before.1
+    mended = read_file_bytes("m")
+    write_file("m", before.0 else [])
+    write_slips(
+      "1400 1800 2400 2800 3200 3600 4200 4600 5000 5400 6000 6400 6800 7200 7800 8200 8600 9000 9600 10000 10400 10800 11400 11800 12200"
+    )
+    _ = output_of("fit m slips --pattern 2+2+2+3")
+    expect read_file_bytes("m") == mended
+  })
+}
+
+test "several missed taps are added, and a mistimed one is replaced" with scenarios {
+  with_cued_map(() => {
+    write_slips(
+      "1000 1300 1600 2050 2350 3702 4152 4452 4752 5202 5502 5802 6340 6552 6852 7302 7602 7902 8352"
+    )
+    expect output_of("fit m slips --pattern 2+2+3 --mend --dry-run") == """
+      Added 0:02.650 after line 5.
+      Added 0:03.101 after line 5.
+      Added 0:03.401 after line 5.
+      Added 0:06.252 after line 12.
+      Dropped line 13 (0:06.340).
+
+      2+2+3 fits 22 taps. The first is beat 1.1, and the grid has 4 anchors.
+
+      kind  name   was  now  moved
+      cue   gelin  4.2  6.1  +11 ms
+
+      This was a dry run, so nothing was saved.
+
+      """
+  })
+}
+
+test "a pause isn't mended, and is reported if it's allowed" with scenarios {
+  with_cued_map(() => {
+    write_slips(
+      "1000 * 1400 1800 2200 2800 3200 3600 4000 4600 5000 5400 5800 8400 8800 9200 9600 10200 11000 11400 12000 12400 12800 13200 13800"
+    )
+    refusal = run_command("fit m slips --pattern 2+2+2+3 --mend")
+    expect refusal.exit_code == 1 and refusal.stdout == ""
+    expect refusal.stderr.starts_with("beatmap: taps, line 13: this tap doesn't fit the pattern.")
+    expect output_of("fit m slips --pattern 2+2+2+3 --mend --allow-strays") == """
+      Added 0:10.600 after line 17.
+      Left a stray at 0:05.800-0:08.400.
+
+      2+2+2+3 fits 25 taps. The first is beat 1.1, and the grid has 6 anchors.
+
+      kind  name   was  now  moved
+      cue   gelin  4.2  3.4  -440 ms
+
+      """
+  })
+}
+
+test "with nothing to mend, --mend only reports the strays" with scenarios {
+  with_map(() => {
+    expect output_of("fit m taps --pattern 2+2+2+3 --mend --dry-run")
+      == output_of("fit m taps --pattern 2+2+2+3 --dry-run")
+
+    write_slips("0 * 400 800 1200 2400 2800 3200")
+    held = "fit m slips --pattern 2+2+2+3 --allow-strays --dry-run"
+    expect output_of("{held} --mend") == "Left a stray at 0:01.200-0:02.400.\n\n" + output_of(held)
+  })
+}
+
+test "taps that can't be mended for sure are refused" with scenarios {
+  with_cued_map(() => {
+    write_slips(
+      "1000 1400 1800 2800 3200 3600 4000 4600 5000 5400 5800 6400 6800 7200 7600 8200 9000 9400 10000 10400 10800 11200 11800"
+    )
+    expect_failure(
+      "fit m slips --pattern 2+2+2+3 --mend",
+      1,
+      "too many mends: these taps need 2, and the limit is 1, one for each three bars of taps. Is the pattern right?",
+    )
+
+    write_slips("1000 * 1500 * 2000 2500 3000 3490 3510 4000 4500")
+    expect_failure(
+      "fit m slips --pattern 1+1+1 --mend",
+      1,
+      "taps, line 1: no mending puts this mark a whole number of bars before the next",
+    )
+
+    write_slips("1000 1500 2000 2500 3000 3490 3510 4000 4500")
+    expect_failure(
+      "fit m slips --pattern 1+1+1 --mend --first-beat 2",
+      1,
+      "taps, line 6: there's more than one equally good way to mend the taps here. Correct them by hand",
+    )
+  })
+}
+
+test "mended taps that tie ask for a mark, on a line that was tapped" with scenarios {
+  with_cued_map(() => {
+    ask =
+      "the taps fit more than one starting beat equally well. Mark a first beat, perhaps on line"
+    how = "with a * after its time or with --first-beat LINE"
+    write_slips("1000 1500 2000 2500 3000 3500 4500 5000 5500 6000 6500 7000 7500")
+    expect_failure("fit m slips --pattern 1+1+1+1 --mend", 3, "{ask} 1 or 2 or 3 or 4, {how}")
+
+    write_slips("1000 2000 2500 3000 3500 4000 4500 5000 5500 6000 6500 7000 7500")
+    expect_failure("fit m slips --pattern 1+1+1+1 --mend", 3, "{ask} 1 or 2 or 3 or 5, {how}")
+    expect output_of("fit m slips --pattern 1+1+1+1 --mend --first-beat 5")
+      .starts_with("Added 0:01.500 after line 1.\n\n1+1+1+1 fits 14 taps. The first is beat 0.4,")
+  })
+}
+
 table Edit | arguments: Str {
   add_cue  | "cue m b --beat 2.1"
   add_loop | "loop m b --beats 1.1 2.1"

@@ -5,16 +5,31 @@ import ./sections { Sample }
 import ./starts
 import ./stretches { Ruler }
 import ./taps { Tap, Taps }
+import ./times { Rate }
 
 // It takes this many bars' worth of taps to allow each mend.
 const bars_per_mend = 3
 
 pub type Change = dropped(Tap) | added(sample: Sample, after_line: Size)
 
+pub fn Change.report_line(self, rate: Rate) -> Text {
+  match self {
+    :dropped(tap) => "Dropped line {tap.line} ({times.clock(tap.sample, rate)}).\n"
+    :added(sample, line) => "Added {times.clock(sample, rate)} after line {line}.\n"
+  }
+}
+
 // The changes are in order of time.
 pub data Mended { tapped: Taps, changes: List<Change> = [] }
 
 pub type Problem = too_many(needed: Size, allowed: Size) | readings_differ(line: Size)
+
+pub fn Problem.message(self) -> Text {
+  match self {
+    :too_many(needed, allowed) => "too many mends: these taps need {needed}, and the limit is {allowed}, one for each three bars of taps. Is the pattern right?"
+    :readings_differ(line) => "taps, line {line}: there's more than one equally good way to mend the taps here. Correct them by hand"
+  }
+}
 
 pub fn mend(pattern: Pattern, tapped: Taps) -> Mended {
   allowed = tapped.size / (bars_per_mend * pattern.pulses.size)

@@ -7,19 +7,22 @@ import ./fitting
 import ./grids { Grid }
 import ./listings
 import ./medleys
+import ./mends { Change }
 import ./patterns { Pattern }
 import ./places { Place, is_carried }
 import ./sections { Played, Sample, Section }
 import ./starts
 import ./taps { Taps }
+import ./times { Rate }
 
 pub data Request {
   pattern: Pattern,
   tapped: Taps,
   tolerance: Sample,
   allows_strays: Bool = false,
-  keeps_before: Bool = false,  // the old beats before the first tap
-  keeps_after: Bool = false,   // the old beats after the last tap
+  keeps_before: Bool = false,     // the old beats before the first tap
+  keeps_after: Bool = false,      // the old beats after the last tap
+  changes: List<Change>? = none,  // what mending did to the taps, if it was asked for
 }
 
 pub data Outcome { map: BeatMap, report: Text }
@@ -144,10 +147,31 @@ pub fn refit(map: BeatMap, request: Request) -> Outcome {
 
   proof nothing_old_is_left(grid, closed.section, tapped[0].sample, tapped[tapped.size - 1].sample)
   now = map.with_grid(grid)
+  mending = mend_lines(request, fitted.section.first().beat, map.rate)
   Outcome {
     map: now,
-    report: summary(now, request) + moves(map, now, request) + warnings(map, now),
+    report: mending + summary(now, request) + moves(map, now, request) + warnings(map, now),
   }
+}
+
+// A line for each tap that was dropped or added, and then for each stray that's left.
+fn mend_lines(request: Request, start: Size, rate: Rate) -> Text {
+  changes = request.changes else return ""
+  lines = changes.map(change => change.report_line(rate)) + stray_lines(request, start, rate)
+  if lines.is_empty() { "" } else { lines.join("") + "\n" }
+}
+
+fn stray_lines(request: Request, start: Size, rate: Rate) -> List<Text> {
+  tapped = request.tapped
+  var lines = List<Text>()
+  for index in 0..tapped.size - 1 {
+    if starts.is_stray(request.pattern, tapped, start, index) {
+      from = times.clock(tapped[index].sample, rate)
+      lines.push("Left a stray at {from}-{times.clock(tapped[index + 1].sample, rate)}.\n")
+    }
+  }
+
+  lines
 }
 
 fn summary(map: BeatMap, request: Request) -> Text {
