@@ -351,7 +351,7 @@ test "bad taps are refused by their line" with scenarios {
     expect_failure(
       fit_taps,
       1,
-      "taps, line 5: this tap doesn't fit the pattern. Was one missed or doubled near here? If not, use --allow-strays",
+      "taps, line 5: this tap doesn't fit the pattern. Was one missed or doubled near here? If not, use --allow-strays. If so, correct the taps or use --mend",
     )
     write_file("taps", "1s\n9s")
     expect_failure(fit_taps, 1, "taps, line 2: this tap is past the end of the track")
@@ -384,6 +384,8 @@ test "a doubled tap and a missed one are mended, and reported by their lines" wi
       "#karsilama 1400 1800 2400 2800 3200 3600 4200 4230 4600 5000 5400 6000 6800 7200 7800 8200 8600 9000 9600 10000 10400 10800 11400 11800 12200"
     )
     before = (read_file_bytes("m"), read_file_bytes("slips"))
+    refusal = run_command("fit m slips --pattern 2+2+2+3")
+    expect refusal.exit_code == 1 and refusal.stdout == "" and refusal.stderr.contains("--mend")
     expect output_of("fit m slips --pattern 2+2+2+3 --mend --dry-run") == """
       Dropped line 9 (0:04.230).
       Added 0:06.400 after line 13.

@@ -14,7 +14,7 @@ pub type Problem =
 pub fn Problem.message(self) -> Text {
   match self {
     :tie(lines) => "the taps fit more than one starting beat equally well. " + advice(lines)
-    :stray_tap(line) => "taps, line {line}: this tap doesn't fit the pattern. Was one missed or doubled near here? If not, use --allow-strays"
+    :stray_tap(line) => "taps, line {line}: this tap doesn't fit the pattern. Was one missed or doubled near here? If not, use --allow-strays. If so, correct the taps or use --mend"
     :wrong_mark(line) =>
       "taps, line {line}: this tap is marked as a first beat, but the taps only fit if it isn't"
     :marks_disagree(line, other_line) =>
