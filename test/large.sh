@@ -45,3 +45,13 @@ awk '{ printf "%.0f\n", 44100000 + $1 + 2646000 * ((NR > 5) + (NR > 999995)) }' 
 "$PROGRAM" fit longest.beats paused --pattern 2+2+2+3 --allow-strays > /dev/null
 "$PROGRAM" show longest.beats | awk 'NF == 4 && $1 ~ /^[0-9]/ { print $4 }' > tempos
 test "$(head -n 1 tempos) $(tail -n 1 tempos)" = "330.1 296.1"
+
+# One tap in every 200 is missed, doubled or 200 ms late. Each is mended to within 25 ms.
+awk 'NR % 600 == 100 { next }
+  { printf "%.0f\n", $1 + 8820 * (NR % 600 == 300) }
+  NR % 600 == 500 { printf "%.0f\n", $1 + 1500 }' taps > slips
+"$PROGRAM" fit night.beats slips --pattern 2+2+2+3 --tolerance 0 --mend > report
+grep -q 'fits 1000000 taps' report
+test "$(grep -c '^Added' report) $(grep -c '^Dropped' report)" = "3334 3333"
+"$PROGRAM" beats night.beats | cut -f 2 | paste - taps > pairs
+awk '$1 - $2 > 1103 || $2 - $1 > 1103 { print "mended to over 25 ms from its beat:", $0; exit 1 }' pairs
