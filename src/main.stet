@@ -277,6 +277,15 @@ fn report(exit_code: u8, message: Str) -> u8 {
   io.report(exit_code, "beatmap: {system.unquoted_line(message)}")
 }
 
+// A mark does more when taps are mended, so a request for one says so.
+fn tie_note(command: Command) -> Str {
+  if command is :fit(_, _, options) and options.mend {
+    ". --mend never drops a tap that you mark"
+  } else {
+    ""
+  }
+}
+
 fn main() -> u8 {
   // Once the command line is read, 0 means that it was carried out, and 3 that a mark is needed.
   claim cli.report called or (result == 0) == (run returned _)
@@ -297,7 +306,9 @@ fn main() -> u8 {
         "taps, line {mark.line}: no mending puts this mark a whole number of bars before the next",
       )
       mends.Problem(problem) => report(1, problem.message())
-      starts.Problem(problem) => report(if problem is :tie(_) { 3 } else { 1 }, problem.message())
+      starts.Problem(problem) if problem is :tie(_) =>
+        report(3, problem.message() + tie_note(command))
+      starts.Problem(problem) => report(1, problem.message())
       Failure(:bad_file(message)) => report(2, message)
       io.Error(error) => report(2, "{error.unquoted()}")
     }

@@ -499,7 +499,8 @@ test "mended taps that tie ask for a mark, on a line that was tapped" with scena
   with_cued_map(() => {
     ask =
       "the taps fit more than one starting beat equally well. Mark a first beat, perhaps on line"
-    how = "with a * after its time or with --first-beat LINE"
+    how =
+      "with a * after its time or with --first-beat LINE. --mend never drops a tap that you mark"
     write_slips("1000 1500 2000 2500 3000 3500 4500 5000 5500 6000 6500 7000 7500")
     expect_failure("fit m slips --pattern 1+1+1+1 --mend", 3, "{ask} 1 or 2 or 3 or 4, {how}")
 
