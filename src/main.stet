@@ -166,6 +166,13 @@ spec fn is_asked_for(request: Request, map: BeatMap, tap_text: Str, options: Fit
 fn refit(edit map: BeatMap, tap_text: Str, options: FitOptions) -> Text {
   claim before refits.refit(was, request) { is_asked_for(request, was, tap_text, options) }
 
+  // The taps that are fitted are those in the file, but for the changes that the report is given.
+  claim before refits.refit(was, request) {
+    taps.read(tap_text, was.rate, was.length, options.first_beat) returns tapped
+      and mends.is_accounted_for(tapped, request.tapped, request.changes else [])
+      and mends.keeps_ends_and_marks(tapped, request.tapped)
+  }
+
   var request = Request {
     pattern: options.pattern,
     tapped: taps.read(tap_text, map.rate, map.length, options.first_beat),
@@ -213,6 +220,7 @@ fn fit(file: cli.File, tap_file: cli.FileOrDash, options: FitOptions) {
 
   // A tie is passed on, so that a mark is asked for.
   claim if refits.refit failed starts.Problem(:tie(_)) { fails starts.Problem(:tie(_)) }
+  claim if mends.mend failed starts.Problem(:tie(_)) { fails starts.Problem(:tie(_)) }
 
   tap_bytes = io.reader_or_stdin(tap_file.path()).read_all()
   tap_text = tap_bytes.utf8() else fail Failure.bad_file("{tap_file.text()}: it isn't UTF-8 text")

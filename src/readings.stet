@@ -4,7 +4,7 @@
 // The best way on from a kept tap depends only on its step. So the search works back from the last
 // tap, and notes the best ways on from each tap on each step.
 import ./sections { Sample }
-import ./stretches { Ruler, Stretch, Way }
+import ./stretches { Ruler, Stretch, Way, may_follow }
 
 // No reading puts the mark on this line, and all the later ones, on first beats.
 pub data MarksDisagree { line: Size }
@@ -51,6 +51,8 @@ pub type Readings {
 }
 
 pub fn best(take ruler: Ruler) -> Readings {
+  claim if succeeds { result.ruler.tapped == old ruler.tapped }
+
   count = ruler.tapped.size
   steps = ruler.pattern.pulses.size
   var best_ways = List.filled(count * steps, Ways(0))
@@ -98,6 +100,8 @@ fn cheapest(ruler: Ruler, costs: [List<Cost?>], from: Size, step: Size) -> (Cost
 
 // The stretches by which the best readings go on from this tap, if they keep it on this step.
 fn Readings.stretches(self, from: Size, step: Size) -> List<Stretch> {
+  claim every stretch in result { may_follow(@ruler.tapped, from, stretch.to) }
+
   ways = @best_ways[from * @ruler.pattern.pulses.size + step]
   Way.all.filter_map(way => if (ways & bit(way)) != 0 {
     @ruler.stretch(from, step, way)
@@ -112,6 +116,8 @@ pub data Move { added: List<Sample>, to: Size }
 // What all the best readings do after this tap, or none if they differ. `steps` has the steps that
 // they keep it on, and is left with those of the next kept tap.
 pub fn Readings.shared_move(self, from: Size, edit steps: List<Size>) -> Move? {
+  claim if result is some(move) { may_follow(@ruler.tapped, from, move.to) }
+
   var shared: Move? = none, next_steps = List<Size>()
   for step in steps {
     for stretch in @stretches(from, step) {

@@ -131,6 +131,11 @@ pub fn refit(map: BeatMap, request: Request) -> Outcome {
     }
   }
 
+  // The report tells of every tap that was dropped or added.
+  claim if succeeds and request.changes is some(changes) {
+    every change in changes { result.report.contains(change.report_line(map.rate)) }
+  }
+
   fitted = fitting.fit(request.pattern, request.tapped, request.tolerance, request.allows_strays)
   spec core = fitted.section
   opened = if request.keeps_before { fitted } else { fitted.extended_backward() }
@@ -154,8 +159,20 @@ pub fn refit(map: BeatMap, request: Request) -> Outcome {
   }
 }
 
+// Asking for mends changes the map only through the taps.
+pub proof fn changes_are_only_reported(map: BeatMap, request: Request) {
+  claim if refit(map, Request { ..request, changes: none }) returns plain
+      and refit(map, request) returns mended {
+    mended.map == plain.map
+  }
+}
+
 // A line for each tap that was dropped or added, and then for each stray that's left.
 fn mend_lines(request: Request, start: Size, rate: Rate) -> Text {
+  claim if request.changes is some(changes) {
+    every change in changes { result.contains(change.report_line(rate)) }
+  }
+
   changes = request.changes else return ""
   lines = changes.map(change => change.report_line(rate)) + stray_lines(request, start, rate)
   if lines.is_empty() { "" } else { lines.join("") + "\n" }

@@ -154,6 +154,9 @@ fn first_stray(pattern: Pattern, tapped: Taps, start: Size) -> Size? {
 
 // Whether every start leaves a stray, whatever the marks say.
 pub fn always_strays(pattern: Pattern, tapped: Taps) -> Bool {
+  claim result
+    == every start in 0..pattern.pulses.size { not is_playable(pattern, tapped, start, false) }
+
   for start in 0..pattern.pulses.size {
     if first_stray(pattern, tapped, start) is none { return false }
   }
@@ -162,7 +165,7 @@ pub fn always_strays(pattern: Pattern, tapped: Taps) -> Bool {
 }
 
 // Whether the taps have no stray when they're read from this start, or else strays are allowed.
-spec fn is_playable(pattern: Pattern, tapped: Taps, start: Size, allows_strays: Bool) -> Bool {
+pub spec fn is_playable(pattern: Pattern, tapped: Taps, start: Size, allows_strays: Bool) -> Bool {
   allows_strays or first_stray(pattern, tapped, start) is none
 }
 

@@ -64,9 +64,18 @@ pub fn Ruler.new(pattern: Pattern, tapped: Taps) -> Ruler {
   }
 }
 
+// Whether the tap at `to` may be the next that's kept: at most one is skipped, and never a marked
+// one.
+pub spec fn may_follow(tapped: Taps, from: Int, to: Int) -> Bool {
+  0 <= from < to < tapped.size
+    and (to == from + 1 or (to == from + 2 and not tapped[from + 1].is_marked))
+}
+
 // The stretch from a tap that's kept on this step, or none if that way isn't allowed. Each way has
 // at most one, since adding a beat changes what's due by more than a mended stretch may miss.
 pub fn Ruler.stretch(self, from: Size, step: Size, way: Way) -> Stretch? {
+  claim if result is some(found) { may_follow(@tapped, from, found.to) }
+
   to = if way is :dropping { from + 2 } else { from + 1 }
   if to >= @tapped.size or (way is :dropping and @tapped[from + 1].is_marked) { return none }
 
