@@ -78,6 +78,28 @@ test "an added tap that has no sample of its own is refused" {
   }
 }
 
+test "slips are mended through a quickening tempo and an unsteady hand" (seed: u64, step: u8) {
+  // The tempo rises by a quarter, and the hand is off by up to 10 ms.
+  band = Band { pulses: "2+2+2+3", start: step, count: 200, quickening: 8, jitter: 441, seed }
+  played = band.tapped()
+  slipped = played[..30]
+    + played[33..90]
+    + [played[89] + 2000]
+    + played[90..150]
+    + [played[150] - 7000]
+    + played[151..]
+  mended = mend_of(band.pulses, slipped).samples()
+  expect mended.size == played.size
+  for at, sample in mended { expect (sample - played[at]).abs() <= 1000 }
+}
+
+test "a pause of whole beats is taken for missed taps, unless marks rule that out" {
+  played = Band { pulses: "2" }.tapped()
+  paused = played[..6] + played[6..].map(sample => sample + 16_000)
+  expect mend_of("2+2+2+2", paused).changes == [:added(played[6], 6)]
+  expect mend_of("2+2+2+2", paused, [5, 9]).changes.is_empty()
+}
+
 // The tests below compare with a slow model, which lists the readings one by one.
 
 data Reading {
