@@ -1,5 +1,11 @@
 # Notes
 
+## Open questions
+- Should added taps count when the start is chosen? They do, as the ticket says, and they always
+  favor the reading that added them. So where beats are nearly alike, they can settle what would be a
+  near tie under rule 5. With 9+10 and the taps 1000, 1950, 2900, 3850, 12402, 13352 and 14302,
+  `--mend` adds eight and starts on the 9. With the last three 4 samples sooner, it starts on the 10.
+
 ## Rules that must always hold
 1. Every beat is on a whole sample, later than the beat before it.
 2. Every anchor is hit exactly.
@@ -76,8 +82,12 @@
 - It refuses if no reading obeys the marks, or else if the best has more than one mend for each full
   three bars' worth of my taps. Otherwise, if the best readings give different taps, it asks for a
   mark if they start on different steps, and else names the first line where they differ.
+- Two readings that drop different lines give different taps, even if they add them back on the same
+  samples.
+- An added tap that's rounded down onto the tap before it is refused, as one out of order would be.
 - The mended taps are fitted as if I'd tapped them, so their start is chosen afresh. An added tap is
   blamed as the next kept line. It's never suggested for a mark: a tap whole bars later is.
 - The report begins with each tap dropped or added, in order of time, and the dropped one first if
   they're equal. Each stray that was let through comes next, even if nothing was mended.
+- With `--mend`, a request for a mark adds that a marked tap is never dropped.
 - My tap file is never written.
