@@ -55,6 +55,8 @@ pub type Ruler {
 }
 
 pub fn Ruler.new(pattern: Pattern, tapped: Taps) -> Ruler {
+  require pattern.pulses.size < tapped.size  // so that there's a bar to time
+
   Ruler {
     pattern,
     tapped,
