@@ -1,10 +1,9 @@
 # Notes
 
 ## Open questions
-- Should added taps count when the start is chosen? They do, as the ticket says, and they always
-  favor the reading that added them. So where beats are nearly alike, they can settle what would be a
-  near tie under rule 5. With 9+10 and the taps 1000, 1950, 2900, 3850, 12402, 13352 and 14302,
-  `--mend` adds eight and starts on the 9. With the last three 4 samples sooner, it starts on the 10.
+- Should `--resize-loops` resize a loop that's fixed to samples? The ticket says "each loop", but
+  rule 3 says that a fixed loop never moves, and the ticket doesn't lift that. So it's left as it is,
+  with its warning, even if it starts exactly on a beat.
 
 ## Rules that must always hold
 1. Every beat is on a whole sample, later than the beat before it.
@@ -21,6 +20,10 @@
    I'm told of every tap that's dropped.
 10. `--mend` never drops my first tap, my last or a marked one.
 11. Taps that fit without a stray give the same map with or without `--mend`.
+12. Every loop that I'm told was resized spans whole bars, and starts where it would without
+    `--resize-loops`.
+13. `--resize-loops` changes no beat, no cue, and no loop that already spans whole bars on the new
+    grid.
 
 ## Other rules
 - A start is scored by how much the pulse changes from beat to beat, squared and added up. Another
@@ -85,9 +88,21 @@
 - Two readings that drop different lines give different taps, even if they add them back on the same
   samples.
 - An added tap that's rounded down onto the tap before it is refused, as one out of order would be.
-- The mended taps are fitted as if I'd tapped them, so their start is chosen afresh. An added tap is
-  blamed as the next kept line. It's never suggested for a mark: a tap whole bars later is.
+- The mended taps are fitted as if I'd tapped them, so their start is chosen afresh, and the added
+  ones count. An added tap is blamed as the next kept line. It's never suggested for a mark: a tap
+  whole bars later is.
 - The report begins with each tap dropped or added, in order of time, and the dropped one first if
   they're equal. Each stray that was let through comes next, even if nothing was mended.
 - With `--mend`, a request for a mark adds that a marked tap is never dropped.
 - My tap file is never written.
+
+## Rules of `--resize-loops`
+- The fit is done first. Each tied loop that then isn't whole bars gets a new end, even if it was
+  broken before. The end is a beat after its start that makes it whole bars, at most a bar's worth of
+  beats from where the fit put the end.
+- That bar is of the dance in which the loop starts, on the new grid. The beats are counted on
+  through a change of dance, whatever their lengths.
+- Of those beats, it takes the nearest in time to where the end was before the fit, or the earlier of
+  two that are as near. If there's none, the loop is left as the fit left it, with its warning.
+- A resized loop's line stands where its warning would. Its row in the table, and whether that says
+  "outside the taps", go by where it ends up.
