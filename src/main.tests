@@ -511,6 +511,19 @@ test "mended taps that tie ask for a mark, on a line that was tapped" with scena
   })
 }
 
+test "added taps may settle a near tie, and a mark overrules them" with scenarios {
+  with_cued_map(() => {
+    fit_slips = "fit m slips --pattern 9+10 --mend --dry-run"
+    write_slips("1000 1950 2900 3850 12402 13352 14302")
+    expect output_of(fit_slips).contains("The first is beat 1.1,")
+    expect output_of("{fit_slips} --first-beat 2").contains("The first is beat 1.2,")
+
+    write_slips("1000 1950 2900 3850 12398 13348 14298")
+    expect output_of(fit_slips).contains("The first is beat 1.2,")
+    expect output_of("{fit_slips} --first-beat 1").contains("The first is beat 1.1,")
+  })
+}
+
 table Edit | arguments: Str {
   add_cue  | "cue m b --beat 2.1"
   add_loop | "loop m b --beats 1.1 2.1"
