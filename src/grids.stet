@@ -128,6 +128,25 @@ pub fn Grid.previous(self, beat: Beat) -> Beat? {
   Beat { section: beat.section - 1, number: section.last().beat }
 }
 
+// This beat and up to `reach` on each side of it, in order, whichever sections they're in.
+pub fn Grid.around(self, beat: Beat, reach: Size) -> List<Beat> {
+  require @has(beat)
+
+  var beats: List<Beat> = [beat]
+  for _ in 0..reach {
+    previous = @previous(beats[beats.size - 1]) else break
+    beats.push(previous)
+  }
+
+  beats.reverse()
+  for _ in 0..reach {
+    next = @next(beats[beats.size - 1]) else break
+    beats.push(next)
+  }
+
+  beats
+}
+
 // Beats are on strictly increasing samples, from one section to the next too.
 pub proof fn beats_rise(grid: Grid, earlier: Beat, later: Beat) {
   require grid.has(earlier), grid.has(later), earlier.is_before(later)

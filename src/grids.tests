@@ -22,3 +22,16 @@ test "next and previous cross from one section to the other, and stop at the end
   expect track.previous(Beat { section: 0, number: 3 }) is none
   expect track.next(Beat { section: 1, number: 6 }) is none
 }
+
+fn samples_around(sample: Sample, reach: Size) -> List<Sample> {
+  track = medley()
+  track.around(track.nearest(sample), reach).map(beat => track.sample_of(beat))
+}
+
+test "the beats around one are counted across sections, and stop at the ends" {
+  expect samples_around(900, 0) == [900]
+  expect samples_around(1800, 2) == [1400, 1600, 1800, 2100, 2250]
+  expect samples_around(2100, 2) == [1600, 1800, 2100, 2250, 2350]
+  expect samples_around(300, 3) == [0, 300, 500, 700, 900]
+  expect samples_around(2800, 3) == [2450, 2600, 2700, 2800]
+}
