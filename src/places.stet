@@ -105,6 +105,19 @@ pub spec fn is_carried(was: Place, from: Grid, now: Place, to: Grid) -> Bool {
   }
 }
 
+// Gives a tied loop that isn't whole bars the end nearest to `target` that makes it so, or the
+// earlier of two. The end moves by a bar's worth of beats at most. All else is left as it is.
+pub fn Place.resized(self, grid: Grid, target: Sample) -> Place {
+  :tied_loop(start, end) = self else return self
+  if bars.whole_bars(grid, start, end) is not none { return self }
+
+  reach = grid.sections[start.section].pattern.beats_per_bar()
+  ends = grid.around(end, reach)
+    .filter(beat => start.is_before(beat) and bars.whole_bars(grid, start, beat) is not none)
+  nearest = ends.min_by(beat => (grid.sample_of(beat) - target).abs()) else return self
+  :tied_loop(start, nearest)
+}
+
 // The nearest beats to two samples are never in the opposite order.
 proof fn nearest_keeps_order(grid: Grid, start: Beat, end: Beat, low: Int, high: Int) {
   require grid.is_nearest(start, low), grid.is_nearest(end, high), low < high
