@@ -82,3 +82,18 @@ pub fn BeatMap.with_grid(self, grid: Grid) -> BeatMap {
 
   BeatMap { ..self, grid, places: carried }
 }
+
+// Resizes each tied loop that isn't whole bars, aiming for where it ended in `was`, which is this
+// map before its grid was replaced.
+pub fn BeatMap.resize_loops(edit self, was: BeatMap) {
+  var resized = Map<Name, Place>()
+  for name, place in @places {
+    resized[name] = if was.places.get(name) is some(:tied_loop(_, old_end)) {
+      place.resized(@grid, was.grid.sample_of(old_end))
+    } else {
+      place
+    }
+  }
+
+  @places = resized
+}

@@ -72,7 +72,7 @@ pub fn clock_text(map: BeatMap, place: Place) -> Text {
   place.samples(map.grid).map(sample => times.clock(sample, map.rate)).join("-")
 }
 
-fn length_text(map: BeatMap, place: Place) -> Text {
+pub fn length_text(map: BeatMap, place: Place) -> Text {
   count = place.whole_bars(map.grid) else return "not whole bars"
   count.with_noun("bar", "bars")
 }

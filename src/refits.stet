@@ -22,6 +22,7 @@ pub data Request {
   allows_strays: Bool = false,
   keeps_before: Bool = false,     // the old beats before the first tap
   keeps_after: Bool = false,      // the old beats after the last tap
+  resizes_loops: Bool = false,    // those that the fit leaves broken
   changes: List<Change>? = none,  // what mending did to the taps, if it was asked for
 }
 
@@ -151,12 +152,12 @@ pub fn refit(map: BeatMap, request: Request) -> Outcome {
   }
 
   proof nothing_old_is_left(grid, closed.section, tapped[0].sample, tapped[tapped.size - 1].sample)
-  now = map.with_grid(grid)
+  var now = map.with_grid(grid)
+  broken = broken_loops(now)
+  if request.resizes_loops { now.resize_loops(map) }
   mending = mend_lines(request, fitted.section.first().beat, map.rate)
-  Outcome {
-    map: now,
-    report: mending + summary(now, request) + moves(map, now, request) + warnings(map, now),
-  }
+  report = mending + summary(now, request) + moves(map, now, request) + loop_lines(map, now, broken)
+  Outcome { map: now, report }
 }
 
 // Asking for mends changes the map only through the taps.
@@ -232,15 +233,15 @@ fn shift_text(samples: Int, rate: Int) -> Text {
   "{sign}{(samples.abs() * 1000 + rate / 2) / rate} ms"
 }
 
-// A line for each loop that doesn't span whole bars, whether or not the new grid is to blame.
-fn warnings(was: BeatMap, now: BeatMap) -> Text {
-  claim every name, place in now.places {
-    if place.is_broken(now.grid) { result.contains("Loop \"{name}\"") }
+// A line for each loop that the fit left broken, whether or not the new grid is to blame.
+fn loop_lines(was: BeatMap, now: BeatMap, broken: [Name]) -> Text {
+  claim every name in broken {
+    if place_of(now, name).is_broken(now.grid) { result.contains("Loop \"{name}\"") }
   }
 
-  claim if every _, place in now.places { not place.is_broken(now.grid) } { result.is_empty() }
+  claim if broken.is_empty() { result.is_empty() }
 
-  lines = broken_loops(now).map(name => warning(was, now, name))
+  lines = broken.map(name => loop_line(was, now, name))
   if lines.is_empty() { "" } else { "\n" + lines.join("") }
 }
 
@@ -261,11 +262,15 @@ fn broken_loops(map: BeatMap) -> List<Name> {
   names
 }
 
-fn warning(was: BeatMap, now: BeatMap, name: Name) -> Text {
-  claim result.starts_with("Loop \"{name}\"")
+// The fit left this loop broken, so if it's whole bars now, it was resized.
+fn loop_line(was: BeatMap, now: BeatMap, name: Name) -> Text {
+  claim if place_of(now, name).is_broken(now.grid) { result.starts_with("Loop \"{name}\"") }
 
-  span = listings.clock_text(now, place_of(now, name))
-  if place_of(was, name).whole_bars(was.grid) is some(count) {
+  place = place_of(now, name)
+  span = listings.clock_text(now, place)
+  if place.whole_bars(now.grid) is not none {
+    "Resized loop \"{name}\" ({span}) to {listings.length_text(now, place)}.\n"
+  } else if place_of(was, name).whole_bars(was.grid) is some(count) {
     "Loop \"{name}\" ({span}) no longer spans whole bars. It was {count.with_noun("bar", "bars")}.\n"
   } else {
     "Loop \"{name}\" ({span}) still doesn't span whole bars.\n"

@@ -44,6 +44,30 @@ test "the report has each move, and each loop that isn't whole bars" {
     """
 }
 
+test "a resized loop's line takes the place of its warning, and a fixed loop keeps its own" {
+  var map = wrong_map()
+  map.add("circle", :tied_loop(on(4), on(12)))
+  map.add("drum", :fixed_loop(900, 2000))
+  map.add("survivor", :tied_loop(on(7), on(11)))
+  map.add("blip", :tied_loop(on(12), on(13)))
+  map.add("outro", :tied_loop(on(22), on(24)))
+  expect refit(map, Request { ..request(), resizes_loops: true }).report == """
+    2+2+2+3 fits 13 taps. The first is beat 2.1, and the grid has 4 anchors.
+
+    kind  name      was      now      moved
+    loop  circle    2.1-4.1  2.1-4.1  -100 ms, -300 ms
+    loop  survivor  2.4-3.4  3.1-4.1  +50 ms, -50 ms
+    loop  blip      4.1-4.2  4.2-5.2  -100 ms, +550 ms  outside the taps
+    loop  outro     6.3-7.1  7.1-7.4  -100 ms, +0 ms    outside the taps
+
+    Resized loop "circle" (0:00.900-0:02.700) to 2 bars.
+    Loop "drum" (0:00.900-0:02.000) still doesn't span whole bars.
+    Resized loop "blip" (0:02.900-0:03.800) to 1 bar.
+    Loop "outro" (0:05.400-0:06.000) still doesn't span whole bars.
+
+    """
+}
+
 test "a move is only outside the taps on a side whose beats were guessed" {
   var map = wrong_map()
   map.add("intro", :tied_cue(on(1)))
@@ -89,6 +113,7 @@ test "taps anywhere in the longest track are fitted, however close or far apart"
     allows_strays: true,
     keeps_before: each(false, true),
     keeps_after: each(false, true),
+    resizes_loops: each(false, true),
   }
 
   now = refit(map, asked).map
@@ -99,8 +124,9 @@ test "a second fit to the same taps changes nothing" (start: u8, beats: u8) {
   var map = wrong_map()
   map.add("cue", :tied_cue(on(start % 25)))
   map.add("loop", :tied_loop(on(start % 12), on(start % 12 + 1 + beats % 12)))
-  once = refit(map, request()).map
-  expect refit(once, request()).map == once
+  asked = Request { ..request(), resizes_loops: each(false, true) }
+  once = refit(map, asked).map
+  expect refit(once, asked).map == once
 }
 
 // The tests below compare with a slow model, which works on a plain list of beats.
@@ -217,6 +243,10 @@ fn expect_agreement(requests: [Request], first_steps: [Int]) {
     expect_tempos(plain_beats(outcome.map), asked, first_steps[index])
     expect_places(map, outcome)
     expect_rows(map, outcome, asked)
+
+    resized = refit(map, Request { ..asked, resizes_loops: true })
+    expect_resizes(map, outcome, resized)
+    expect_rows(map, resized, asked)
     map = outcome.map
   }
 }
@@ -332,6 +362,52 @@ fn expect_places(map: BeatMap, outcome: Outcome) {
         .any(line => line.starts_with("Loop \"{name}\"") and line.contains(verdict))
     }
   }
+}
+
+// The end that a broken loop is given, if any will do.
+fn plain_new_end(beats: [PlainBeat], start: Int, end: Int, old_end: Int) -> Int? {
+  first = beats.count(beat => beat.sample < start)
+  last = beats.count(beat => beat.sample < end)
+  var best: Int? = none
+  for at in first + 1..beats.size {
+    sample = beats[at].sample
+    if (at - last).abs() > beats[first].steps { continue }
+    if best is some(other) and (other - old_end).abs() <= (sample - old_end).abs() { continue }
+    if is_plainly_whole(beats, start, sample) { best = sample }
+  }
+
+  best
+}
+
+// Compares a fit that resizes loops with the same fit that doesn't.
+fn expect_resizes(map: BeatMap, plain: Outcome, resized: Outcome) {
+  expect resized.map.grid == plain.map.grid and resized.map.places.keys() == map.places.keys()
+
+  beats = plain_beats(plain.map)
+  var lines = List<Text>()
+  for name, place in plain.map.places {
+    to = place.samples(plain.map.grid)
+    now = place_of(resized.map, name)
+    if place is :tied_loop(_, _)
+        and not is_plainly_whole(beats, to[0], to[1])
+        and plain_new_end(beats, to[0], to[1], place_of(map, name).samples(map.grid)[1])
+          is some(end) {
+      expect now is :tied_loop(_, _) and now.samples(resized.map.grid) == [to[0], Sample(end)]
+      played = beats.filter(beat => to[0] <= beat.sample < end)
+      length = played.count(beat => beat.step == played[0].step).with_noun("bar", "bars")
+      span = "{times.clock(to[0], map.rate)}-{times.clock(end, map.rate)}"
+      lines.push("Resized loop \"{name}\" ({span}) to {length}.")
+    } else {
+      expect now == place
+      lines += lines_about(plain, "loop \"{name}\"")
+    }
+  }
+
+  expect lines_about(resized, "loop \"") == lines
+}
+
+fn lines_about(outcome: Outcome, words: Str) -> List<Text> {
+  outcome.report.lines().filter(line => line.lower_ascii().contains(words)).map(line => "{line}")
 }
 
 // Whatever moves has a row, which is flagged if either end is now on a beat that was guessed.
