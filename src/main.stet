@@ -59,6 +59,7 @@ data FitOptions {
   allow_strays: Bool,  // accept beats that are far too long or short, as at a pause
   keep_before: Bool,  // keep the old beats before the first tap
   keep_after: Bool,  // keep the old beats after the last tap
+  resize_loops: Bool,  // move the end of each tied loop that isn't whole bars, so that it is
   dry_run: Bool,  // report, but don't save
 }
 
@@ -160,6 +161,7 @@ spec fn is_asked_for(request: Request, map: BeatMap, tap_text: Str, options: Fit
     and request.allows_strays == options.allow_strays
     and request.keeps_before == options.keep_before
     and request.keeps_after == options.keep_after
+    and request.resizes_loops == options.resize_loops
 }
 
 // Returns the report.
@@ -180,6 +182,7 @@ fn refit(edit map: BeatMap, tap_text: Str, options: FitOptions) -> Text {
     allows_strays: options.allow_strays,
     keeps_before: options.keep_before,
     keeps_after: options.keep_after,
+    resizes_loops: options.resize_loops,
   }
 
   if options.mend {

@@ -524,6 +524,125 @@ test "added taps may settle a near tie, and a mark overrules them" with scenario
   })
 }
 
+// Starts with the map m: 20 seconds at 1,000 Hz, with beats of 480, and three tied loops.
+fn with_looped_map(scene: fn()) {
+  scenarios.run(main, autostart: false, () => {
+    succeed("new m --length 20000 --rate 1000 --bpm 125")
+    succeed("loop m circle --beats 2.1 6.1")
+    succeed("loop m halay --beats 7.1 9.1")
+    succeed("loop m outro --beats 10.3 11.1")
+    scene()
+  })
+}
+
+test "a dry run reports the loops that it would resize, even one that was broken before"
+    with scenarios {
+  with_looped_map(() => {
+    before = read_file_bytes("m")
+    write_slips("1900 * 2300 2700 3300 3700 4100 4700 5100 5500 6100")
+    expect output_of("fit m slips --pattern 2+2+3 --resize-loops --dry-run") == """
+      2+2+3 fits 10 taps. The first is beat 2.1, and the grid has 4 anchors.
+
+      kind  name    was        now        moved
+      loop  circle  2.1-6.1    2.1-7.1    -20 ms, -700 ms   outside the taps
+      loop  halay   7.1-9.1    9.1-12.1   +180 ms, +540 ms  outside the taps
+      loop  outro   10.3-11.1  13.3-14.3  -140 ms, +300 ms  outside the taps
+
+      Resized loop "circle" (0:01.900-0:08.900) to 5 bars.
+      Resized loop "halay" (0:11.700-0:15.900) to 3 bars.
+      Resized loop "outro" (0:18.100-0:19.500) to 1 bar.
+
+      This was a dry run, so nothing was saved.
+
+      """
+    expect read_file_bytes("m") == before
+  })
+}
+
+test "a loop that can't be resized keeps its warning" with scenarios {
+  with_looped_map(() => {
+    write_slips("5000 * 5400 5800 6200 6800 7200 7600 8000 8600")
+    expect output_of("fit m slips --pattern 2+2+2+3 --resize-loops --keep-before --dry-run") == """
+      2+2+2+3 fits 9 taps. The first is beat 4.1, and the grid has 5 anchors.
+
+      kind  name    was        now        moved
+      loop  circle  2.1-6.1    2.1-6.3    +0 ms, -200 ms    outside the taps
+      loop  halay   7.1-9.1    7.4-9.4    +80 ms, -160 ms   outside the taps
+      loop  outro   10.3-11.1  11.3-12.1  +160 ms, +200 ms  outside the taps
+
+      Loop "circle" (0:01.920-0:09.400) no longer spans whole bars. It was 4 bars.
+      Loop "outro" (0:18.400-0:19.400) still doesn't span whole bars.
+
+      This was a dry run, so nothing was saved.
+
+      """
+  })
+}
+
+test "a resized loop is saved, and one that's whole bars is only carried" with scenarios {
+  with_looped_map(() => {
+    write_slips("1000 * 1400 1800 2200 2800 3200 3600 4000 4600")
+    expect output_of("fit m slips --pattern 2+2+2+3 --resize-loops") == """
+      2+2+2+3 fits 9 taps. The first is beat 1.1, and the grid has 4 anchors.
+
+      kind  name    was        now        moved
+      loop  circle  2.1-6.1    1.3-5.3    -120 ms, -600 ms  outside the taps
+      loop  halay   7.1-9.1    7.1-9.1    +280 ms, +40 ms   outside the taps
+      loop  outro   10.3-11.1  10.4-11.1  +160 ms, -200 ms  outside the taps
+
+      Resized loop "circle" (0:01.800-0:09.000) to 4 bars.
+      Loop "outro" (0:18.400-0:19.000) still doesn't span whole bars.
+
+      """
+    expect output_of("show m") == """
+      0:20.000 long, 20000 samples at 1000 Hz
+
+      pattern 2+2+2+3
+      anchor  sample      time  pulses/min
+         0.3       0  0:00.000       300.0
+         1.1    1000  0:01.000       300.0
+         3.1    4600  0:04.600       300.0
+        11.3   19800  0:19.800
+
+      kind  name    beat       sample       time               length
+      loop  circle  1.3-5.3    1800-9000    0:01.800-0:09.000  4 bars
+      loop  halay   7.1-9.1    11800-15400  0:11.800-0:15.400  2 bars
+      loop  outro   10.4-11.1  18400-19000  0:18.400-0:19.000  not whole bars
+
+      """
+  })
+}
+
+test "a fixed loop isn't resized, even if it starts on a beat" with scenarios {
+  with_map(() => {
+    succeed("loop m drum --at 1000 3000")
+    expect output_of("fit m taps --pattern 2+2+2+3 --resize-loops") == """
+      2+2+2+3 fits 9 taps. The first is beat 1.3, and the grid has 4 anchors.
+
+      Loop "drum" (0:01.000-0:03.000) no longer spans whole bars. It was 1 bar.
+
+      """
+    expect output_of("show m").contains("drum  fixed  1000-3000")
+  })
+}
+
+test "loops are resized after mended taps, a pause and kept beats too" with scenarios {
+  with_looped_map(() => {
+    write_slips(
+      "1000 1400 1800 2200 2800 3200 3600 4000 4600 5000 5400 5800 8400 8800 9200 9600 10200 11000 11400 12000 12400 12800 13200 13800"
+    )
+    options = "--first-beat 1 --mend --allow-strays --keep-after --tolerance 0 --resize-loops"
+    report = output_of("fit m slips --pattern 2+2+2+3 {options}")
+    expect report.starts_with("Added 0:10.600 after line 17.\n")
+    expect report.ends_with("""
+      Resized loop "circle" (0:01.800-0:09.200) to 3 bars.
+      Resized loop "halay" (0:11.400-0:13.200) to 1 bar.
+      Loop "outro" (0:18.240-0:19.200) still doesn't span whole bars.
+
+      """)
+  })
+}
+
 table Edit | arguments: Str {
   add_cue  | "cue m b --beat 2.1"
   add_loop | "loop m b --beats 1.1 2.1"
