@@ -36,6 +36,17 @@ Loop "circle" (0:14.909-0:26.081) no longer spans whole bars. It was 6 bars.
 END
 diff expected out
 
+expect_exit 0 "$PROGRAM" fit dance.beats "$taps" --pattern 2+2+2+3 --resize-loops
+cat > expected <<'END'
+2+2+2+3 fits 72 taps. The first is beat 1.3, and the grid has 11 anchors.
+
+kind  name    was       now       moved
+loop  circle  9.1-15.4  9.1-16.1  +0 ms, +537 ms
+
+Resized loop "circle" (0:14.909-0:26.618) to 7 bars.
+END
+diff expected out
+
 expect_exit 0 "$PROGRAM" show dance.beats
 expect_text out 'pattern 2+2+2+3'
 expect_text out 'speech        fixed     882000 '
