@@ -34,11 +34,20 @@ end=$(tail -n 1 taps)
 printf '%s *\n%s\n' "$((end + 33000))" "$((end + 49000))" > late
 "$PROGRAM" fit medley.beats late --pattern 2+3 --keep-before | grep -q 'It was 250,000 bars'
 
+# Resizing takes that loop back by a bar, to stop short of the late beat.
+"$PROGRAM" fit medley.beats late --pattern 2+3 --keep-before --resize-loops > report
+grep -q '^Resized loop "all" .* to 249,999 bars' report
+
 "$PROGRAM" new longest.beats --length 281474976710655
 "$PROGRAM" cue longest.beats far --beat 3000000000.1
 "$PROGRAM" cue longest.beats end --at 281474976710655
 "$PROGRAM" fit longest.beats taps --pattern 2+2+2+3 | grep -q 'far .* outside the taps'
 "$PROGRAM" show longest.beats | grep -q 'end  *fixed  *281474976710655 '
+
+# A loop of billions of bars is resized without counting them out.
+"$PROGRAM" loop longest.beats most --beats 1.1 3000000000.2
+"$PROGRAM" fit longest.beats taps --pattern 2+2+2+3 --resize-loops > report
+grep -q '^Resized loop "most" .* to 2,999,999,999 bars' report
 
 # A pause of a minute at each end of the taps doesn't slow the rest of that track.
 awk '{ printf "%.0f\n", 44100000 + $1 + 2646000 * ((NR > 5) + (NR > 999995)) }' taps > paused
