@@ -1,7 +1,7 @@
 // All that a file says about one track.
 import bytes { Bytes }
 import ./grids { Grid }
-import ./places { Place, is_carried }
+import ./places { Place, is_carried, is_resized }
 import ./sections { Sample }
 import ./times { Rate }
 
@@ -86,8 +86,20 @@ pub fn BeatMap.with_grid(self, grid: Grid) -> BeatMap {
 // Resizes each tied loop that isn't whole bars, aiming for where it ended in `was`, which is this
 // map before its grid was replaced.
 pub fn BeatMap.resize_loops(edit self, was: BeatMap) {
+  claim @grid == old @grid and @rate == old @rate and @length == old @length
+  claim every name, _ in @places { (old @places).has(name) }
+  claim every name, place in old @places {
+    @places.get(name) is some(now) and (now == place or is_resized(place, now, @grid))
+  }
+
   var resized = Map<Name, Place>()
   for name, place in @places {
+    invariant every done, now in resized {
+      @places.get(done) is some(fitted) and (now == fitted or is_resized(fitted, now, @grid))
+    }
+
+    invariant every done, _ in @places { _rest.has(done) or resized.has(done) }
+
     resized[name] = if was.places.get(name) is some(:tied_loop(_, old_end)) {
       place.resized(@grid, was.grid.sample_of(old_end))
     } else {

@@ -108,6 +108,8 @@ pub spec fn is_carried(was: Place, from: Grid, now: Place, to: Grid) -> Bool {
 // Gives a tied loop that isn't whole bars the end nearest to `target` that makes it so, or the
 // earlier of two. The end moves by a bar's worth of beats at most. All else is left as it is.
 pub fn Place.resized(self, grid: Grid, target: Sample) -> Place {
+  claim result == self or is_resized(self, result, grid)
+
   :tied_loop(start, end) = self else return self
   if bars.whole_bars(grid, start, end) is not none { return self }
 
@@ -116,6 +118,16 @@ pub fn Place.resized(self, grid: Grid, target: Sample) -> Place {
     .filter(beat => start.is_before(beat) and bars.whole_bars(grid, start, beat) is not none)
   nearest = ends.min_by(beat => (grid.sample_of(beat) - target).abs()) else return self
   :tied_loop(start, nearest)
+}
+
+// Whether a tied loop that wasn't whole bars now is, from the same start.
+pub spec fn is_resized(was: Place, now: Place, grid: Grid) -> Bool {
+  was is :tied_loop(start, _)
+    and now is :tied_loop(new_start, new_end)
+    and new_start == start
+    and start.is_before(new_end)
+    and was.is_broken(grid)
+    and not now.is_broken(grid)
 }
 
 // The nearest beats to two samples are never in the opposite order.

@@ -9,7 +9,7 @@ import ./listings
 import ./medleys
 import ./mends { Change }
 import ./patterns { Pattern }
-import ./places { Place, is_carried }
+import ./places { Place, is_carried, is_resized }
 import ./sections { Played, Sample, Section }
 import ./starts
 import ./taps { Taps }
@@ -108,13 +108,18 @@ pub fn refit(map: BeatMap, request: Request) -> Outcome {
     }
   }
 
-  // No cue or loop is lost or made up, and each that's tied goes to the nearest beat.
+  // No cue or loop is lost or made up, and each that's tied goes to the nearest beat. From there, a
+  // broken loop may be resized, if that's asked for.
   claim if succeeds {
     result.map.rate == map.rate
       and result.map.length == map.length
       and (every name, _ in result.map.places { map.places.has(name) })
       and every name, was in map.places {
-        result.map.places.get(name) is some(now) and is_carried(was, map.grid, now, result.map.grid)
+        result.map.places.get(name) is some(now)
+          and map.with_grid(result.map.grid).places.get(name) is some(carried)
+          and is_carried(was, map.grid, carried, result.map.grid)
+          and (now == carried
+            or (request.resizes_loops and is_resized(carried, now, result.map.grid)))
       }
   }
 
@@ -129,6 +134,23 @@ pub fn refit(map: BeatMap, request: Request) -> Outcome {
   claim if succeeds {
     every name, place in result.map.places {
       if place.is_broken(result.map.grid) { result.report.contains("Loop \"{name}\"") }
+    }
+  }
+
+  // It tells of every loop that was resized.
+  claim if succeeds {
+    every name, place in result.map.places {
+      if map.with_grid(result.map.grid).places.get(name) != place {
+        result.report.contains("Resized loop \"{name}\"")
+      }
+    }
+  }
+
+  // No other loop gets a line of either kind.
+  claim before loop_lines(_, now, names) {
+    every name in names {
+      now.places.get(name) is some(place)
+        and (place.is_broken(now.grid) or map.with_grid(now.grid).places.get(name) != place)
     }
   }
 
@@ -156,8 +178,18 @@ pub fn refit(map: BeatMap, request: Request) -> Outcome {
   broken = broken_loops(now)
   if request.resizes_loops { now.resize_loops(map) }
   mending = mend_lines(request, fitted.section.first().beat, map.rate)
-  report = mending + summary(now, request) + moves(map, now, request) + loop_lines(map, now, broken)
-  Outcome { map: now, report }
+  loops = loop_lines(map, now, broken)
+  prove every name, place in now.places {
+    if place.is_broken(grid) { broken.has(name) and loops.contains("Loop \"{name}\"") }
+  }
+
+  prove every name, place in now.places {
+    if map.with_grid(grid).places.get(name) != place {
+      broken.has(name) and loops.contains("Resized loop \"{name}\"")
+    }
+  }
+
+  Outcome { map: now, report: mending + summary(now, request) + moves(map, now, request) + loops }
 }
 
 // Asking for mends changes the map only through the taps.
@@ -165,6 +197,18 @@ pub proof fn changes_are_only_reported(map: BeatMap, request: Request) {
   claim if refit(map, Request { ..request, changes: none }) returns plain
       and refit(map, request) returns mended {
     mended.map == plain.map
+  }
+}
+
+// Asking for resizes changes no beat, no cue and no loop of whole bars. A loop that it does change
+// starts where it would have, and spans whole bars.
+pub proof fn resizing_only_mends_loops(map: BeatMap, request: Request) {
+  claim if refit(map, Request { ..request, resizes_loops: false }) returns plain
+      and refit(map, request) returns resized {
+    resized.map.grid == plain.map.grid and every name, place in plain.map.places {
+      resized.map.places.get(name) is some(now)
+        and (now == place or is_resized(place, now, plain.map.grid))
+    }
   }
 }
 
@@ -236,7 +280,11 @@ fn shift_text(samples: Int, rate: Int) -> Text {
 // A line for each loop that the fit left broken, whether or not the new grid is to blame.
 fn loop_lines(was: BeatMap, now: BeatMap, broken: [Name]) -> Text {
   claim every name in broken {
-    if place_of(now, name).is_broken(now.grid) { result.contains("Loop \"{name}\"") }
+    if place_of(now, name).is_broken(now.grid) {
+      result.contains("Loop \"{name}\"")
+    } else if place_of(now, name).is_loop() {
+      result.contains("Resized loop \"{name}\"")
+    }
   }
 
   claim if broken.is_empty() { result.is_empty() }
@@ -264,7 +312,11 @@ fn broken_loops(map: BeatMap) -> List<Name> {
 
 // The fit left this loop broken, so if it's whole bars now, it was resized.
 fn loop_line(was: BeatMap, now: BeatMap, name: Name) -> Text {
-  claim if place_of(now, name).is_broken(now.grid) { result.starts_with("Loop \"{name}\"") }
+  claim if place_of(now, name).is_broken(now.grid) {
+    result.starts_with("Loop \"{name}\"")
+  } else if place_of(now, name).is_loop() {
+    result.starts_with("Resized loop \"{name}\"")
+  }
 
   place = place_of(now, name)
   span = listings.clock_text(now, place)
