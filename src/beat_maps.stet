@@ -1,7 +1,7 @@
 // All that a file says about one track.
 import bytes { Bytes }
 import ./grids { Grid }
-import ./places { Place, is_carried, is_resized }
+import ./places { Place, is_best_resize, is_carried, is_resized }
 import ./sections { Sample }
 import ./times { Rate }
 
@@ -92,10 +92,24 @@ pub fn BeatMap.resize_loops(edit self, was: BeatMap) {
     @places.get(name) is some(now) and (now == place or is_resized(place, now, @grid))
   }
 
+  claim every name, place in old @places {
+    if was.places.get(name) is some(:tied_loop(_, old_end)) {
+      @places.get(name) is some(now)
+        and is_best_resize(place, now, @grid, was.grid.position(old_end))
+    }
+  }
+
   var resized = Map<Name, Place>()
   for name, place in @places {
     invariant every done, now in resized {
       @places.get(done) is some(fitted) and (now == fitted or is_resized(fitted, now, @grid))
+    }
+
+    invariant every done, now in resized {
+      if was.places.get(done) is some(:tied_loop(_, old_end)) {
+        @places.get(done) is some(fitted)
+          and is_best_resize(fitted, now, @grid, was.grid.position(old_end))
+      }
     }
 
     invariant every done, _ in @places { _rest.has(done) or resized.has(done) }

@@ -98,6 +98,7 @@ pub fn Grid.beat_on(self, sample: Sample) -> Beat? {
 pub fn Grid.next(self, beat: Beat) -> Beat? {
   require @has(beat)
   claim if result is some(next) { @has(next) and beat.is_before(next) }
+  claim if result is some(next) { @rank(next) == @rank(beat) + 1 }
   claim every other: Beat {
     if @has(other) and beat.is_before(other) { result is some(next) and not other.is_before(next) }
   }
@@ -114,6 +115,7 @@ pub fn Grid.next(self, beat: Beat) -> Beat? {
 pub fn Grid.previous(self, beat: Beat) -> Beat? {
   require @has(beat)
   claim if result is some(previous) { @has(previous) and previous.is_before(beat) }
+  claim if result is some(previous) { @rank(previous) == @rank(beat) - 1 }
   claim every other: Beat {
     if @has(other) and other.is_before(beat) {
       result is some(previous) and not previous.is_before(other)
@@ -128,18 +130,44 @@ pub fn Grid.previous(self, beat: Beat) -> Beat? {
   Beat { section: beat.section - 1, number: section.last().beat }
 }
 
+// How many of the grid's beats come before this one.
+pub spec fn Grid.rank(self, beat: Beat) -> Int {
+  if not @has(beat) { return 0 }
+  beats_in(@sections[..beat.section]) + beat.number - @sections[beat.section].first().beat
+}
+
+spec fn beats_in(parts: [Section]) -> Int {
+  parts.sum(part => part.last().beat - part.first().beat + 1)
+}
+
 // This beat and up to `reach` on each side of it, in order, whichever sections they're in.
 pub fn Grid.around(self, beat: Beat, reach: Size) -> List<Beat> {
   require @has(beat)
+  claim every other: Beat {
+    result.has(other) == (@has(other) and (@rank(other) - @rank(beat)).abs() <= reach)
+  }
 
   var beats: List<Beat> = [beat]
-  for _ in 0..reach {
+  proof ranks_rise(self)
+  for done in 0..reach {
+    invariant beats.size == done + 1 and beats[0] == beat
+    invariant @has(beats[done]) and @rank(beats[done]) == @rank(beat) - done
+    invariant every other: Beat {
+      beats.has(other) == (@has(other) and 0 <= @rank(beat) - @rank(other) <= done)
+    }
+
     previous = @previous(beats[beats.size - 1]) else break
     beats.push(previous)
   }
 
   beats.reverse()
-  for _ in 0..reach {
+  for done in 0..reach {
+    invariant beats.size >= 1 and @has(beats[beats.size - 1])
+    invariant @rank(beats[beats.size - 1]) == @rank(beat) + done
+    invariant every other: Beat {
+      beats.has(other) == (@has(other) and -reach <= @rank(other) - @rank(beat) <= done)
+    }
+
     next = @next(beats[beats.size - 1]) else break
     beats.push(next)
   }
@@ -185,6 +213,28 @@ pub proof fn played_are_beats(grid: Grid) {
         grid.sections[grid.sections.size - 1].first().beat,
       )
     }
+  }
+}
+
+proof fn ranks_rise(grid: Grid) {
+  claim every earlier: Beat {
+    every later: Beat {
+      if grid.has(earlier) and grid.has(later) and earlier.is_before(later) {
+        grid.rank(earlier) < grid.rank(later)
+      }
+    }
+  } by {
+    if earlier.section < later.section { counts_rise(grid, earlier.section + 1, later.section) }
+  }
+}
+
+proof fn counts_rise(grid: Grid, fewer: Int, more: Int) {
+  require 0 <= fewer <= more <= grid.sections.size
+  claim beats_in(grid.sections[..fewer]) <= beats_in(grid.sections[..more])
+
+  if fewer < more {
+    counts_rise(grid, fewer, more - 1)
+    sections.anchors_are_hit(grid.sections[more - 1], 0)
   }
 }
 

@@ -109,6 +109,7 @@ pub spec fn is_carried(was: Place, from: Grid, now: Place, to: Grid) -> Bool {
 // earlier of two. The end moves by a bar's worth of beats at most. All else is left as it is.
 pub fn Place.resized(self, grid: Grid, target: Sample) -> Place {
   claim result == self or is_resized(self, result, grid)
+  claim is_best_resize(self, result, grid, target)
 
   :tied_loop(start, end) = self else return self
   if bars.whole_bars(grid, start, end) is not none { return self }
@@ -117,6 +118,14 @@ pub fn Place.resized(self, grid: Grid, target: Sample) -> Place {
   ends = grid.around(end, reach)
     .filter(beat => start.is_before(beat) and bars.whole_bars(grid, start, beat) is not none)
   nearest = ends.min_by(beat => (grid.sample_of(beat) - target).abs()) else return self
+  prove every other: Beat {
+    if is_possible_end(grid, start, end, other) { ends.has(other) }
+  }
+
+  prove every other in ends {
+    (grid.position(nearest) - target).abs() <= (grid.position(other) - target).abs()
+  }
+
   :tied_loop(start, nearest)
 }
 
@@ -128,6 +137,28 @@ pub spec fn is_resized(was: Place, now: Place, grid: Grid) -> Bool {
     and start.is_before(new_end)
     and was.is_broken(grid)
     and not now.is_broken(grid)
+}
+
+// Whether a tied loop may be given this end: it makes whole bars, and it's within a bar's worth of
+// beats.
+spec fn is_possible_end(grid: Grid, start: Beat, end: Beat, beat: Beat) -> Bool {
+  bars.are_whole_bars(grid, start, beat)
+    and start.is_before(beat)
+    and (grid.rank(beat) - grid.rank(end)).abs() <= grid.sections[start.section].pattern.pulses.size
+}
+
+// A broken tied loop gets a possible end if it has one, and no other is nearer to the target.
+pub spec fn is_best_resize(was: Place, now: Place, grid: Grid, target: Int) -> Bool {
+  opaque
+
+  :tied_loop(start, end) = was else return now == was
+  :tied_loop(_, new_end) = now else return false
+  (now == was or is_possible_end(grid, start, end, new_end)) and every other: Beat {
+    if was.is_broken(grid) and is_possible_end(grid, start, end, other) {
+      now != was
+        and (grid.position(new_end) - target).abs() <= (grid.position(other) - target).abs()
+    }
+  }
 }
 
 // The nearest beats to two samples are never in the opposite order.

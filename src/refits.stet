@@ -9,7 +9,7 @@ import ./listings
 import ./medleys
 import ./mends { Change }
 import ./patterns { Pattern }
-import ./places { Place, is_carried, is_resized }
+import ./places { Place, is_best_resize, is_carried, is_resized }
 import ./sections { Played, Sample, Section }
 import ./starts
 import ./taps { Taps }
@@ -123,6 +123,17 @@ pub fn refit(map: BeatMap, request: Request) -> Outcome {
       }
   }
 
+  // If it's asked for, each loop that can be resized is, to end as near as it can to where it did.
+  claim if succeeds and request.resizes_loops {
+    every name, was in map.places {
+      if was is :tied_loop(_, old_end) {
+        result.map.places.get(name) is some(now)
+          and map.with_grid(result.map.grid).places.get(name) is some(carried)
+          and is_best_resize(carried, now, result.map.grid, map.grid.position(old_end))
+      }
+    }
+  }
+
   // What's fixed to samples never moves.
   claim if succeeds {
     every name, was in map.places {
@@ -177,6 +188,16 @@ pub fn refit(map: BeatMap, request: Request) -> Outcome {
   var now = map.with_grid(grid)
   broken = broken_loops(now)
   if request.resizes_loops { now.resize_loops(map) }
+  proof changes_were_broken(map.with_grid(grid), now, broken)
+  prove now.grid == grid
+  prove every name, was in map.places {
+    if request.resizes_loops and was is :tied_loop(_, old_end) {
+      now.places.get(name) is some(place)
+        and map.with_grid(grid).places.get(name) is some(carried)
+        and is_best_resize(carried, place, grid, map.grid.position(old_end))
+    }
+  }
+
   mending = mend_lines(request, fitted.section.first().beat, map.rate)
   loops = loop_lines(map, now, broken)
   prove every name, place in now.places {

@@ -35,3 +35,17 @@ proof fn nothing_old_is_left(grid: Grid, section: Section, low: Int, high: Int) 
     every beat in sections.later_than(grid.played(), high) { beat.pattern == section.pattern }
   }
 }
+
+// Resizing changes only broken loops, so a list of those has each that's changed or still broken.
+proof fn changes_were_broken(carried: BeatMap, now: BeatMap, broken: [Name]) {
+  require every name, _ in now.places { carried.places.has(name) }
+  require every name, was in carried.places {
+    now.places.get(name) is some(place)
+      and (place == was or is_resized(was, place, carried.grid))
+      and (broken.has(name) or not was.is_broken(carried.grid))
+  }
+
+  claim every name, place in now.places {
+    if place.is_broken(carried.grid) or carried.places.get(name) != place { broken.has(name) }
+  }
+}
