@@ -162,7 +162,6 @@ pub fn Grid.around(self, beat: Beat, reach: Size) -> List<Beat> {
 
   beats.reverse()
   for done in 0..reach {
-    invariant beats.size >= 1 and @has(beats[beats.size - 1])
     invariant @rank(beats[beats.size - 1]) == @rank(beat) + done
     invariant every other: Beat {
       beats.has(other) == (@has(other) and -reach <= @rank(other) - @rank(beat) <= done)
@@ -232,10 +231,7 @@ proof fn counts_rise(grid: Grid, fewer: Int, more: Int) {
   require 0 <= fewer <= more <= grid.sections.size
   claim beats_in(grid.sections[..fewer]) <= beats_in(grid.sections[..more])
 
-  if fewer < more {
-    counts_rise(grid, fewer, more - 1)
-    sections.anchors_are_hit(grid.sections[more - 1], 0)
-  }
+  if fewer < more { counts_rise(grid, fewer, more - 1) }
 }
 
 proof fn is_between_ends(section: Section, beat: Int) {
