@@ -204,6 +204,12 @@ pub fn refit(map: BeatMap, request: Request) -> Outcome {
     if place.is_broken(grid) { broken.has(name) and loops.contains("Loop \"{name}\"") }
   }
 
+  prove every name in broken {
+    if now.places.get(name) is some(place) and place.is_loop() and not place.is_broken(grid) {
+      loops.contains("Resized loop \"{name}\"")
+    }
+  }
+
   prove every name, place in now.places {
     if map.with_grid(grid).places.get(name) != place {
       broken.has(name) and loops.contains("Resized loop \"{name}\"")

@@ -48,4 +48,8 @@ proof fn changes_were_broken(carried: BeatMap, now: BeatMap, broken: [Name]) {
   claim every name, place in now.places {
     if place.is_broken(carried.grid) or carried.places.get(name) != place { broken.has(name) }
   }
+
+  claim every name, place in now.places {
+    if carried.places.get(name) != place { place.is_loop() and not place.is_broken(carried.grid) }
+  }
 }
