@@ -1,10 +1,5 @@
 # Notes
 
-## Open questions
-- Should `--resize-loops` resize a loop that's fixed to samples? The ticket says "each loop", but
-  rule 3 says that a fixed loop never moves, and the ticket doesn't lift that. So it's left as it is,
-  with its warning, even if it starts exactly on a beat.
-
 ## Rules that must always hold
 1. Every beat is on a whole sample, later than the beat before it.
 2. Every anchor is hit exactly.
