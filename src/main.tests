@@ -643,6 +643,55 @@ test "loops are resized after mended taps, a pause and kept beats too" with scen
   })
 }
 
+// Starts with the map m: 20 seconds at 1,000 Hz, with beats of 500.
+fn with_long_map(scene: fn()) {
+  scenarios.run(main, autostart: false, () => {
+    succeed("new m --length 20000 --rate 1000")
+    scene()
+  })
+}
+
+// Fits three dances to m, each straight after the one before. The last is slow.
+fn fit_medley() {
+  write_slips("200 * 600 1000 1400 2000 2400 2800 3200")
+  expect output_of("fit m slips --pattern 2+2+2+3 --keep-after")
+    == "2+2+2+3 fits 8 taps. The first is beat 1.1, and the grid has 4 anchors.\n"
+  write_slips("3800 * 4205 4475 4745 5150 5420")
+  expect output_of("fit m slips --pattern 3+2+2 --keep-before --keep-after")
+    == "3+2+2 fits 6 taps. The first is beat 3.1, and the grid has 6 anchors.\n"
+  write_slips("5690 * 6890 7690 8490 9290")
+  expect output_of("fit m slips --pattern 3+2+2+2 --keep-before")
+    == "3+2+2+2 fits 5 taps. The first is beat 5.1, and the grid has 7 anchors.\n"
+}
+
+test "a medley's dances meet cleanly, so loops over their ends are whole bars" with scenarios {
+  with_long_map(() => {
+    fit_medley()
+    expect output_of("show m") == """
+      0:20.000 long, 20000 samples at 1000 Hz
+
+      pattern 2+2+2+3
+      anchor  sample      time  pulses/min
+         1.1     200  0:00.200       300.0
+         2.4    3200  0:03.200
+
+      pattern 3+2+2
+      anchor  sample      time  pulses/min
+         3.1    3800  0:03.800       444.4
+         4.3    5420  0:05.420
+
+      pattern 3+2+2+2
+      anchor  sample      time  pulses/min
+         5.1    5690  0:05.690       150.0
+         6.1    9290  0:09.290       150.0
+         8.4   19290  0:19.290
+
+      """
+    succeed("loop m all --at 200 9290")
+    expect output_of("show m").ends_with("0:00.200-0:09.290  5 bars\n")
+  })
+}
+
 table Edit | arguments: Str {
   add_cue  | "cue m b --beat 2.1"
   add_loop | "loop m b --beats 1.1 2.1"
