@@ -129,6 +129,38 @@ test "a second fit to the same taps changes nothing" (start: u8, beats: u8) {
   expect refit(once, asked).map == once
 }
 
+type Tempo = Int where 60 <= it <= 400  // the samples in a pulse
+type BarCount = Int where 2 <= it <= 3
+
+// One dance of a medley. Those with a lower `turn` are fitted first.
+data Number { dance: Dance, step: u8, bars: BarCount, pulse: Tempo, turn: u8 }
+
+test "a medley that's fitted a dance at a time, in any order, has just its taps" (
+  numbers: [Number; 4],
+  first: FirstTap,
+) {
+  var played = List<(Int, Int, Int)>(), fits = List<(u8, Request)>(), now: Int = first
+  for number in numbers {
+    bar = pattern(number.dance.pulses)
+    var samples = List<Int>(), marked_lines = List<Int>()
+    for at in 0..number.bars * bar.pulses.size {
+      step = bar.step_of(at + number.step)
+      samples.push(now)
+      if step == 0 { marked_lines.push(at + 1) }
+      played.push((now, step, bar.pulses.size))
+      now += bar.pulses[step] * number.pulse
+    }
+
+    tapped = taps_at(samples, marked_lines)
+    asked = Request { pattern: bar, tapped, tolerance: 0, keeps_before: true, keeps_after: true }
+    fits.push((number.turn, asked))
+  }
+
+  var map = BeatMap(1000, 60_000, grid([section("1+1+1+1", [(0, 0), (240, 60_000)])]))
+  for (_, asked) in fits.sorted_by(((turn, _)) => turn) { map = refit(map, asked).map }
+  expect steps_in(plain_beats(map), first, played[played.size - 1].0) == played
+}
+
 // The tests below compare with a slow model, which works on a plain list of beats.
 data PlainBeat { sample: Int, section: Int, step: Int, steps: Int, pulses: Int }
 
