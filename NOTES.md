@@ -53,8 +53,9 @@
 - Bar 1 is the first whole bar, and a pickup is bar 0. A change of pattern begins a new bar, and so
   does a refitted stretch that's out of step with the beats before it.
 - `--keep-before` and `--keep-after` drop the old beat nearest to the end tap if it's within half a
-  beat of it. Where they cut between two anchors, they add anchors to hold the kept beats still,
-  perhaps one every few bars.
+  beat of it. But `--keep-before` doesn't if that beat would be full as a dance's last.
+- Where a keep option cuts between two anchors, it adds anchors to hold the kept beats still, perhaps
+  one every few bars.
 - Cutting years of steady grid may run out of memory. The map has to be unharmed, and README.md has
   to say so.
 - Cues and loops share one set of names, compared byte for byte. A name that's taken is refused, and

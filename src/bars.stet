@@ -70,13 +70,12 @@ pub fn find(grid: Grid, address: Address) -> Beat? {
 // A beat's place in its bar, where the first is 0.
 spec fn step(section: Section, beat: Int) -> Int { beat % section.pattern.pulses.size }
 
-// Whether a dance's last beat, if it lasts until the sample `until`, is within an eighth of what
-// its pulses would take at the tempo of the bar before it. A dance's only beat never is.
-spec fn is_last_beat_full(dance: Section, until: Int) -> Bool {
+// Whether a beat, as its dance's last and lasting until the sample `until`, is within an eighth of
+// what its pulses would take at the tempo of the bar before it. A dance's first beat never is.
+pub spec fn is_full(dance: Section, last: Int, until: Int) -> Bool {
   opaque
 
   pattern = dance.pattern
-  last = dance.last().beat
   from = max(dance.first().beat, last - pattern.pulses.size)
 
   // Both of these are multiplied by that bar's pulses, so that nothing is rounded.
@@ -86,18 +85,28 @@ spec fn is_last_beat_full(dance: Section, until: Int) -> Bool {
   from < last and 7 * due <= 8 * taken <= 9 * due
 }
 
+spec fn is_last_beat_full(dance: Section, until: Int) -> Bool {
+  is_full(dance, dance.last().beat, until)
+}
+
+pub fn would_be_full(dance: Section, last: BeatNumber, until: Sample) -> Bool {
+  require dance.has(last)
+  claim result == is_full(dance, last, until)
+
+  pattern = dance.pattern
+  from = max(dance.first().beat, last - pattern.beats_per_bar())
+  if from == last { return false }
+
+  sample = dance.sample_of(last)
+  due = i128(sample - dance.sample_of(from)) * pattern.length_of(last)
+  taken = i128(until - sample) * (pattern.pulse_of(last) - pattern.pulse_of(from))
+  7 * due <= 8 * taken <= 9 * due
+}
+
 fn ends_on_full_beat(dance: Section, until: Sample) -> Bool {
   claim result == is_last_beat_full(dance, until)
 
-  pattern = dance.pattern
-  last = dance.last()
-  from = max(dance.first().beat, last.beat - pattern.beats_per_bar())
-  if from == last.beat { return false }
-
-  proof sections.anchors_are_hit(dance, dance.anchors.size - 1)
-  due = i128(last.sample - dance.sample_of(from)) * pattern.length_of(last.beat)
-  taken = i128(until - last.sample) * (pattern.pulse_of(last.beat) - pattern.pulse_of(from))
-  7 * due <= 8 * taken <= 9 * due
+  would_be_full(dance, dance.last().beat, until)
 }
 
 // Whether the beats that a loop plays are whole bars. They run from `start` to the one before

@@ -1,6 +1,7 @@
 // Puts a new section into a grid, so that one dance of a medley can be fitted without the others.
 part proofs/medleys
 
+import ./bars
 import ./fitting
 import ./grids { Grid, played_in }
 import ./patterns { BeatNumber }
@@ -76,11 +77,15 @@ pub fn splice(old_grid: Grid, section: Section, keeps_before: Bool, keeps_after:
 }
 
 // An old beat within half a beat of a new one is the same beat of the music, and keeping both would
-// stutter. This returns the sample of the nearest such beat, or else the new one's.
+// stutter. This returns the sample of the nearest such beat, or else the new one's. But an old beat
+// that has had its full time when the new one comes is a beat of its own.
 fn stand_in(grid: Grid, sample: Sample, beat_length: Int) -> Sample {
   claim is_stand_in(grid, sample, beat_length, result)
 
-  nearest = grid.sample_of(grid.nearest(sample))
+  beat = grid.nearest(sample)
+  if bars.would_be_full(grid.sections[beat.section], beat.number, sample) { return sample }
+
+  nearest = grid.sample_of(beat)
   if 2 * (nearest - sample).abs() < beat_length { nearest } else { sample }
 }
 

@@ -25,6 +25,19 @@ test "a slow dance doesn't swallow the last beats of a quick one" {
   expect samples_of(spliced).last_items(4) == [2450, 2600, 2710, 9000]
 }
 
+test "an old beat near the first new one stays if it would be full, to exactly an eighth" {
+  // The beat on 1000 is due to last 80, and the next old one is far off.
+  old_grid = grid([section("2+2+3", [(0, 720), (3, 1000), (4, 5000)])])
+  length = each(69, 70, 90, 91)
+  spliced = splice(old_grid, section("1+1", [(0, 1000 + length), (1, 9000)]), true, false)
+  expect samples_of(spliced).has(1000) == (70 <= length <= 90)
+}
+
+test "a dance's first beat is never full, so it's dropped if it's near" {
+  spliced = splice(medley(), section("1+1", [(0, 2150), (1, 9000)]), true, false)
+  expect samples_of(spliced).last_items(3) == [1800, 2150, 9000]
+}
+
 test "a stretch that's tapped again in step stays part of its dance" {
   spliced = splice(medley(), section("2+2+2+3", [(2, 710), (5, 1410)]), true, true)
   expect spliced.sections.size == 2

@@ -204,19 +204,22 @@ fn limping_samples(beats: [PlainBeat]) -> List<Int> {
   var limping = List<Int>()
   for at, beat in beats {
     next = beats.get(at + 1) else break
-    if next.section == beat.section { continue }
-
-    earlier = beats[..at].filter(other => other.section == beat.section)
-    bar = earlier.last_items(beat.steps)
-    is_full = bar.first() is some(first) and {
-      due = beat.pulses * (beat.sample - first.sample)
-      8 * ((next.sample - beat.sample) * bar.sum(other => other.pulses) - due).abs() <= due
+    if next.section != beat.section and not ends_full(beats[..=at], next.sample) {
+      limping.push(beat.sample)
     }
-
-    if not is_full { limping.push(beat.sample) }
   }
 
   limping
+}
+
+// Whether the last of these beats is full, if it's its dance's last and lasts until this sample.
+fn ends_full(beats: [PlainBeat], until: Int) -> Bool {
+  beat = beats.last() else return false
+  earlier = beats[..beats.size - 1].filter(other => other.section == beat.section)
+  bar = earlier.last_items(beat.steps)
+  first = bar.first() else return false
+  due = beat.pulses * (beat.sample - first.sample)
+  8 * ((until - beat.sample) * bar.sum(other => other.pulses) - due).abs() <= due
 }
 
 // Whether these beats can be taken a whole bar at a time. Within one dance, they may start
@@ -307,7 +310,8 @@ fn expect_beats(was: [PlainBeat], now: [PlainBeat], asked: Request, first_step: 
   }
 
   if asked.keeps_before {
-    kept = without_stand_in(was, first, tapped[1].sample - first)
+    is_full = ends_full(was.filter(beat => beat.sample < first), first)
+    kept = if is_full { was } else { without_stand_in(was, first, tapped[1].sample - first) }
     expect steps_in(now, 0, first - 1) == steps_in(kept, 0, first - 1)
   }
 
