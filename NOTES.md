@@ -1,5 +1,10 @@
 # Notes
 
+## Open questions
+- If my taps carry on in step from the kept beats next to them, those beats are part of the fitted
+  dance. Should old beats that are left over beyond those be dropped too? They're kept for now, since
+  they aren't next to my taps.
+
 ## Rules that must always hold
 1. Every beat is on a whole sample, later than the beat before it.
 2. Every anchor is hit exactly.
@@ -19,6 +24,8 @@
     `--resize-loops`.
 13. `--resize-loops` changes no beat, no cue, and no loop that already spans whole bars on the new
     grid.
+14. Apart from the one beat next to an end tap, a keep option drops only beats that fall inside what
+    becomes a full beat.
 
 ## Other rules
 - A start is scored by how much the pulse changes from beat to beat, squared and added up. Another
@@ -52,8 +59,8 @@
   where they meet isn't a dance's last, and a loop over it can pass however long it is.
 - Bar 1 is the first whole bar, and a pickup is bar 0. A change of pattern begins a new bar, and so
   does a refitted stretch that's out of step with the beats before it.
-- `--keep-before` and `--keep-after` drop the old beat nearest to the end tap if it's within half a
-  beat of it. But `--keep-before` doesn't if that beat would be full as a dance's last.
+- Old beats that are left over are dropped before my taps first, and then after them. If that leaves
+  two dances in the same pattern and in step, they become one.
 - Where a keep option cuts between two anchors, it adds anchors to hold the kept beats still, perhaps
   one every few bars.
 - Cutting years of steady grid may run out of memory. The map has to be unharmed, and README.md has

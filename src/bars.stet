@@ -103,7 +103,7 @@ pub fn would_be_full(dance: Section, last: BeatNumber, until: Sample) -> Bool {
   7 * due <= 8 * taken <= 9 * due
 }
 
-fn ends_on_full_beat(dance: Section, until: Sample) -> Bool {
+pub fn ends_on_full_beat(dance: Section, until: Sample) -> Bool {
   claim result == is_last_beat_full(dance, until)
 
   would_be_full(dance, dance.last().beat, until)

@@ -77,34 +77,32 @@ pub fn refit(map: BeatMap, request: Request) -> Outcome {
   // On each side of the taps, the old beats are kept if that's asked for, and replaced if it isn't.
   claim if succeeds {
     beats = on_taps(result.map.grid, tapped)
-    now = before_taps(result.map.grid, tapped)
     if request.keeps_before {
       beats.size >= 2
-        and medleys.are_kept(
-          before_taps(map.grid, tapped),
-          now,
+        and medleys.are_kept_before(
+          map.grid,
+          result.map.grid,
           beats[0].sample,
           beats[1].sample - beats[0].sample,
         )
     } else {
-      every beat in now { beat.pattern == pattern }
+      every beat in before_taps(result.map.grid, tapped) { beat.pattern == pattern }
     }
   }
 
   claim if succeeds {
     beats = on_taps(result.map.grid, tapped)
-    now = after_taps(result.map.grid, tapped)
     end = beats.size - 1
     if request.keeps_after {
       beats.size >= 2
-        and medleys.are_kept(
-          after_taps(map.grid, tapped),
-          now,
+        and medleys.are_kept_after(
+          map.grid,
+          result.map.grid,
           beats[end].sample,
           beats[end].sample - beats[end - 1].sample,
         )
     } else {
-      every beat in now { beat.pattern == pattern }
+      every beat in after_taps(result.map.grid, tapped) { beat.pattern == pattern }
     }
   }
 

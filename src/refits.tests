@@ -162,12 +162,13 @@ test "a medley that's fitted a dance at a time, in any order, has just its taps"
 }
 
 // The tests below compare with a slow model, which works on a plain list of beats.
-data PlainBeat { sample: Int, section: Int, step: Int, steps: Int, pulses: Int }
+data PlainBeat { sample: Int, section: Int, pattern: Pattern, step: Int, steps: Int, pulses: Int }
 
 fn plain_beat(map: BeatMap, index: Int, number: Int, sample: Int) -> PlainBeat {
-  lengths = map.grid.sections[index].pattern.pulses
-  step = number % lengths.size
-  PlainBeat { sample, section: index, step, steps: lengths.size, pulses: lengths[step] }
+  bar = map.grid.sections[index].pattern
+  steps = bar.pulses.size
+  step = number % steps
+  PlainBeat { sample, section: index, pattern: bar, step, steps, pulses: bar.pulses[step] }
 }
 
 // Walks from each anchor to the next, a pulse at a time.
@@ -312,13 +313,34 @@ fn expect_beats(was: [PlainBeat], now: [PlainBeat], asked: Request, first_step: 
   if asked.keeps_before {
     is_full = ends_full(was.filter(beat => beat.sample < first), first)
     kept = if is_full { was } else { without_stand_in(was, first, tapped[1].sample - first) }
-    expect steps_in(now, 0, first - 1) == steps_in(kept, 0, first - 1)
+    var before = kept.filter(beat => beat.sample < first)
+    if before.last() is some(next) and not is_in_step(next, tapped[0]) {
+      beyond = before.filter(beat => beat.section != next.section)
+      if ends_full(beyond, first) { before = beyond }
+    }
+
+    expect steps_in(now, 0, first - 1) == steps_in(before, 0, first - 1)
   }
 
   if asked.keeps_after {
     kept = without_stand_in(was, last, last - tapped[tapped.size - 2].sample)
-    expect steps_in(now, last + 1, 6000) == steps_in(kept, last + 1, 6000)
+    var after = kept.filter(beat => beat.sample > last)
+    if after.first() is some(next) and not is_in_step(tapped[tapped.size - 1], next) {
+      beyond = after.filter(beat => beat.section != next.section)
+      if beyond.size > 0 and ends_full(now.filter(beat => beat.sample <= last), beyond[0].sample) {
+        after = beyond
+      }
+    }
+
+    expect steps_in(now, last + 1, 6000) == steps_in(after, last + 1, 6000)
   }
+}
+
+// Whether one beat carries on the other's dance. That takes a sample for each pulse between them.
+fn is_in_step(earlier: PlainBeat, later: PlainBeat) -> Bool {
+  later.pattern == earlier.pattern
+    and later.step == (earlier.step + 1) % earlier.steps
+    and later.sample - earlier.sample >= earlier.pulses
 }
 
 data PlainGap { samples: Int, pulses: Int, is_stray: Bool }

@@ -108,12 +108,8 @@ spec fn is_stand_in(grid: Grid, sample: Int, beat_length: Int, taken: Int) -> Bo
 // No old beat is between a new one and the one that it stands in for, so only that one is lost.
 proof fn earlier_are_kept(grid: Grid, edge: Sample, beat_length: Int, taken: Sample) {
   require beat_length >= 1, is_stand_in(grid, edge, beat_length, taken)
-  claim are_kept(
-    earlier_than(grid.played(), edge),
-    between(grid.played(), 0, min(edge, taken) - 1),
-    edge,
-    beat_length,
-  )
+  claim without(earlier_than(grid.played(), edge), taken)
+    == between(grid.played(), 0, min(edge, taken) - 1)
 
   grids.played_are_beats(grid)
 
@@ -127,12 +123,8 @@ proof fn earlier_are_kept(grid: Grid, edge: Sample, beat_length: Int, taken: Sam
 
 proof fn later_are_kept(grid: Grid, edge: Sample, beat_length: Int, taken: Sample) {
   require beat_length >= 1, is_stand_in(grid, edge, beat_length, taken)
-  claim are_kept(
-    later_than(grid.played(), edge),
-    between(grid.played(), max(edge, taken) + 1, grid.last_sample()),
-    edge,
-    beat_length,
-  )
+  claim without(later_than(grid.played(), edge), taken)
+    == between(grid.played(), max(edge, taken) + 1, grid.last_sample())
 
   grids.played_are_beats(grid)
 
@@ -142,4 +134,44 @@ proof fn later_are_kept(grid: Grid, edge: Sample, beat_length: Int, taken: Sampl
     beat => beat.sample != taken,
     beat => max(edge, taken) + 1 <= beat.sample <= grid.last_sample(),
   )
+}
+
+spec fn keeps_full_beats(was: [Section], now: [Section]) -> Bool {
+  every from: Int {
+    every until: Int {
+      if has_full_beat(was, from, until) { has_full_beat(now, from, until) }
+    }
+  }
+}
+
+// A beat is timed by those before it, so it's as full as it was when its dance goes on for longer.
+proof fn full_beats_stay_full(dance: Section, longer: Section) {
+  require longer.first() == dance.first(), dance.played().is_prefix_of(longer.played())
+  claim every beat in dance.first().beat..=dance.last().beat {
+    longer.has(beat) and longer.position(beat) == dance.position(beat) and every until: Int {
+      bars.is_full(longer, beat, until) == bars.is_full(dance, beat, until)
+    }
+  }
+
+  prove longer.played()[0] == dance.played()[0]
+  prove every beat in dance.first().beat..=dance.last().beat {
+    longer.position(beat) == dance.position(beat)
+  } by {
+    prove longer.played()[beat - dance.first().beat] == dance.played()[beat - dance.first().beat]
+  }
+}
+
+proof fn is_only_beat_there(grid: Grid, beat: grids.Beat) {
+  require grid.has(beat)
+  claim every index in 0..grid.sections.size {
+    every number in grid.sections[index].first().beat..=grid.sections[index].last().beat {
+      if grid.sections[index].position(number) == grid.position(beat) {
+        index == beat.section and number == beat.number
+      }
+    }
+  } by {
+    other = grids.Beat { section: index, number }
+    if other.is_before(beat) { grids.beats_rise(grid, other, beat) }
+    if beat.is_before(other) { grids.beats_rise(grid, beat, other) }
+  }
 }
