@@ -692,6 +692,20 @@ test "a medley's dances meet cleanly, so loops over their ends are whole bars" w
   })
 }
 
+test "a missed tap among a few is refused, unless strays are allowed" with scenarios {
+  with_long_map(() => {
+    // The tap on 2800 was missed.
+    write_slips("1000 1400 1800 2400 3200 3600 4200")
+    expect_failure(
+      "fit m slips --pattern 2+2+2+3 {each("", "--first-beat 4")}",
+      1,
+      "taps, line 5: this tap doesn't fit the pattern. Was one missed or doubled near here? If not, use --allow-strays. If so, correct the taps or use --mend",
+    )
+    expect output_of("fit m slips --pattern 2+2+2+3 --allow-strays --first-beat 1")
+      .starts_with("2+2+2+3 fits 7 taps. The first is beat 1.1,")
+  })
+}
+
 table Edit | arguments: Str {
   add_cue  | "cue m b --beat 2.1"
   add_loop | "loop m b --beats 1.1 2.1"
