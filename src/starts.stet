@@ -332,6 +332,9 @@ pub fn choose(pattern: Pattern, tapped: Taps, allows_strays: Bool = false) -> Si
     }
   }
 
+  // With eight taps or fewer, no pulse is over a third longer than another, unless that's allowed.
+  claim if succeeds and tapped.size <= 8 and not allows_strays { is_even(pattern, tapped, result) }
+
   // A start that's marked, or that wins clearly, is accepted unless it has a stray. No other is.
   claim if succeeds { is_accepted(pattern, tapped, result, allows_strays) }
   claim every start in 0..pattern.pulses.size {

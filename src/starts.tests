@@ -80,6 +80,23 @@ test "a missed tap is blamed where it was missed" {
   expect start_of("2+2+2+3", samples, each([], [1])) fails :stray_tap(line) and line == missed + 1
 }
 
+// A steady band's taps have to be refused, whichever one is missed but the first or the last.
+fn expect_misses_refused(pulses: Str, start: Size, count: Size) {
+  played = Band { pulses, start, count }.tapped()
+  for missed in 1..count - 1 {
+    expect start_of(pulses, played[..missed] + played[missed + 1..]) fails :stray_tap(_)
+  }
+}
+
+test "a missed tap is refused in a run of any length, if five taps are left" {
+  // The beats of 3+3+4 are too alike for that.
+  for dance in Dance.all.filter(dance => dance != :subtle) {
+    for start in 0..pattern(dance.pulses).pulses.size {
+      for count in 6..=16 { expect_misses_refused(dance.pulses, start, count) }
+    }
+  }
+}
+
 test "a doubled tap is blamed" {
   var samples = Band { pulses: "2+2+2+3" }.tapped()
   samples.insert(10, samples[9] + 900)
