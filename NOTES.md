@@ -37,6 +37,10 @@
   beats as alike as 3+3+4, a mark on the wrong line may be accepted.
 - A tap is a stray if its pulse is over a third longer, or a quarter shorter, than the median of the
   seven beats around it. A mark doesn't excuse a stray, and `--allow-strays` doesn't settle a tie.
+- With eight taps or fewer, a start also counts as having a stray if any beat's pulse is over a third
+  longer than any other's. That goes for ties, marks and `--mend` too. It makes no beat a stray, so
+  nothing is listed for it, or left out of a tempo. If no start has a beat that's a stray, the line
+  that's named is where the start that stays even for longest stops being so.
 - With fewer than seven beats, the median is of them all, and of two in the middle it's the slower.
   So with only three taps and a pause, the other beat is the stray, and the pause sets the tempo.
 - A mark is blamed for a stray only if another start has none, and fits clearly better. Otherwise

@@ -66,6 +66,13 @@ pub fn plain_strays(lengths: [Int], gaps: [Int], start: Int) -> List<Bool> {
   })
 }
 
+// Whether that start counts as having a stray.
+pub fn plainly_strays(lengths: [Int], gaps: [Int], start: Int) -> Bool {
+  pulses = plain_pulses(lengths, gaps, start).sorted()
+  plain_strays(lengths, gaps, start).has(true)
+    or (gaps.size + 1 <= 8 and 3 * pulses[pulses.size - 1] > 4 * pulses[0])
+}
+
 // A slow model of the usual bar at one tap, which is the usual pulse times the pattern's pulses.
 pub fn plain_usual_bar(samples: [Int], steps: Int, at: Int) -> Int {
   near = samples[max(at - 6 * steps, 0)..min(at + 6 * steps + 1, samples.size)]

@@ -1,5 +1,5 @@
 import random
-import ./fixtures { Band, pattern, plain_strays, plain_usual_bar, taps_at }
+import ./fixtures { Band, pattern, plain_usual_bar, plainly_strays, taps_at }
 
 fn mend_of(pulses: Str, samples: [Int], marked_lines: [Int] = []) -> Mended {
   mend(pattern(pulses), taps_at(samples, marked_lines))
@@ -231,8 +231,8 @@ fn expect_as_model(bar: Pattern, tapped: Taps) {
   lengths = bar.pulses.map(length => Int(length))
   gaps = List.filled_by(tapped.size - 1, at => tapped[at + 1].sample - tapped[at].sample)
   allowed = tapped.size / (3 * lengths.size)
-  strays = List.filled_by(lengths.size, start => plain_strays(lengths, gaps, start))
-  if allowed == 0 or strays.any(beats => not beats.has(true)) {
+  strays = List.filled_by(lengths.size, start => plainly_strays(lengths, gaps, start))
+  if allowed == 0 or strays.has(false) {
     expect mend(bar, tapped) == Mended { tapped }
     return
   }

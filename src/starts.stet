@@ -142,7 +142,6 @@ pub fn is_stray(pattern: Pattern, tapped: Taps, start: Size, index: Size) -> Boo
 
 // The first tap that ends a stray beat.
 fn first_stray(pattern: Pattern, tapped: Taps, start: Size) -> Size? {
-  // Even taps are never blamed.
   claim if is_even(pattern, tapped, start) { result is none }
 
   for index in 0..tapped.size - 1 {
@@ -152,13 +151,41 @@ fn first_stray(pattern: Pattern, tapped: Taps, start: Size) -> Size? {
   none
 }
 
+// Among this many taps or fewer, one slip can sway the median, and so make no stray.
+const few_taps = 8
+
+// If there are only a few taps, the first by which one pulse is over a third longer than another.
+fn first_uneven(pattern: Pattern, tapped: Taps, start: Size) -> Size? {
+  claim (result is none) == (tapped.size > 8 or is_even(pattern, tapped, start))
+
+  if tapped.size > few_taps { return none }
+  for index in 0..tapped.size - 1 {
+    beat = tapped_beat(pattern, tapped, start, index)
+    for at in 0..index {
+      earlier = tapped_beat(pattern, tapped, start, at)
+      if beat.is_far_slower(earlier) or earlier.is_far_slower(beat) { return index + 1 }
+    }
+  }
+
+  none
+}
+
+// A few uneven taps count as having a stray, even if none of their beats is one.
+fn has_stray(pattern: Pattern, tapped: Taps, start: Size) -> Bool {
+  // Even taps are never blamed.
+  claim if is_even(pattern, tapped, start) { not result }
+
+  first_stray(pattern, tapped, start) is not none
+    or first_uneven(pattern, tapped, start) is not none
+}
+
 // Whether every start leaves a stray, whatever the marks say.
 pub fn always_strays(pattern: Pattern, tapped: Taps) -> Bool {
   claim result
     == every start in 0..pattern.pulses.size { not is_playable(pattern, tapped, start, false) }
 
   for start in 0..pattern.pulses.size {
-    if first_stray(pattern, tapped, start) is none { return false }
+    if not has_stray(pattern, tapped, start) { return false }
   }
 
   true
@@ -166,7 +193,7 @@ pub fn always_strays(pattern: Pattern, tapped: Taps) -> Bool {
 
 // Whether the taps have no stray when they're read from this start, or else strays are allowed.
 pub spec fn is_playable(pattern: Pattern, tapped: Taps, start: Size, allows_strays: Bool) -> Bool {
-  allows_strays or first_stray(pattern, tapped, start) is none
+  allows_strays or not has_stray(pattern, tapped, start)
 }
 
 // A missed tap puts all the later ones on the wrong steps. So the one to blame is where the start
@@ -174,8 +201,10 @@ pub spec fn is_playable(pattern: Pattern, tapped: Taps, start: Size, allows_stra
 fn stray_tap(pattern: Pattern, tapped: Taps) -> Problem {
   claim result is :stray_tap(_)
 
-  strays = List.filled_by(pattern.pulses.size, start => first_stray(pattern, tapped, start))
-  index = strays.filter_map(stray => stray).max() else panic("some start has a stray")
+  steps = List.filled_by(pattern.pulses.size, step => Size(step))
+  index = steps.filter_map(start => first_stray(pattern, tapped, start)).max()
+    else steps.filter_map(start => first_uneven(pattern, tapped, start)).max()
+    else panic("some start has a stray")
   :stray_tap(tapped[index].line)
 }
 
@@ -213,7 +242,7 @@ fn start_from_taps(pattern: Pattern, tapped: Taps, allows_strays: Bool) -> Size 
       and is_contender(pattern, tapped, found[1], allows_strays)
   }
 
-  if not allows_strays and found.all(start => first_stray(pattern, tapped, start) is not none) {
+  if not allows_strays and found.all(start => has_stray(pattern, tapped, start)) {
     fail stray_tap(pattern, tapped)
   }
 
@@ -273,11 +302,11 @@ fn start_from_mark(pattern: Pattern, tapped: Taps, mark: Size, allows_strays: Bo
     }
   }
 
-  if allows_strays or first_stray(pattern, tapped, start) is none { return start }
+  if allows_strays or not has_stray(pattern, tapped, start) { return start }
   score = roughness(pattern, tapped, start, false)
   for other in 0..steps {
     if is_clearly_worse(score, roughness(pattern, tapped, other, false))
-        and first_stray(pattern, tapped, other) is none {
+        and not has_stray(pattern, tapped, other) {
       fail Problem.wrong_mark(tapped[mark].line)
     }
   }

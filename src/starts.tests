@@ -1,5 +1,5 @@
 import random
-import ./fixtures { Band, pattern, plain_pulses, plain_strays, taps_at }
+import ./fixtures { Band, pattern, plain_pulses, plain_strays, plainly_strays, taps_at }
 import ./taps { Tap }
 
 fn start_of(pulses: Str, samples: [Int], marked_lines: [Int] = []) -> Size {
@@ -143,6 +143,19 @@ test "a beat that's exactly a third longer, or a quarter shorter, isn't a stray"
   expect start_of("5", [0, 4016, 8032, 11_043, 15_059]) fails :stray_tap(4)
 }
 
+test "eight taps may have pulses exactly a third apart, and nine may have more" {
+  gaps: List<Int> = [300, 350, 350, 350, 350, 350]
+  expect start_of("1", samples_of(gaps + [400])) == 0
+  expect start_of("1", samples_of(gaps + [401])) fails :stray_tap(8)
+  expect start_of("1", samples_of([401] + gaps)) fails :stray_tap(3)
+  expect start_of("1", samples_of(gaps + [350, 401])) == 0
+
+  // None of their beats is a stray, so they fit if strays are allowed.
+  uneven = taps_at(samples_of(gaps + [401]))
+  expect first_stray(pattern("1"), uneven, 0) is none
+  expect choose(pattern("1"), uneven, allows_strays: true) == 0
+}
+
 // The tests below compare with a slow model.
 
 // Each change is in thousandths of the mean of the two pulses.
@@ -177,6 +190,8 @@ test "the strays are the model's" (lengths: Lengths, seed: u64) {
         == plain_stray(lengths.map(length => Int(length)), gaps, start)
       expect List.filled_by(gaps.size, index => is_stray(bar, taps_at(samples), start, index))
         == plain_strays(lengths.map(length => Int(length)), gaps, start)
+      expect has_stray(bar, taps_at(samples), start)
+        == plainly_strays(lengths.map(length => Int(length)), gaps, start)
     }
   }
 }
