@@ -706,6 +706,22 @@ test "a missed tap among a few is refused, unless strays are allowed" with scena
   })
 }
 
+test "each stray that's let through is listed, so a missed tap isn't hidden" with scenarios {
+  with_long_map(() => {
+    // The tap on 2200 was missed.
+    write_slips("0 * 400 800 1200 1800 2600 3000 3600 4000 4400 4800 5400")
+    expect output_of("fit m slips --pattern 2+2+2+3 --allow-strays") == """
+      Left a stray at 0:01.800-0:02.600.
+      Left a stray at 0:03.000-0:03.600.
+      Left a stray at 0:03.600-0:04.000.
+      Left a stray at 0:04.800-0:05.400.
+
+      2+2+2+3 fits 12 taps. The first is beat 1.1, and the grid has 9 anchors.
+
+      """
+  })
+}
+
 table Edit | arguments: Str {
   add_cue  | "cue m b --beat 2.1"
   add_loop | "loop m b --beats 1.1 2.1"
