@@ -168,6 +168,18 @@ pub fn refit(map: BeatMap, request: Request) -> Outcome {
     every change in changes { result.report.contains(change.report_line(map.rate)) }
   }
 
+  // It tells of every stray among the taps, on the steps that they now have.
+  claim if succeeds {
+    any start in 0..pattern.pulses.size {
+      on_taps(result.map.grid, tapped).first()?.step == start
+        and every index in 0..tapped.size - 1 {
+          if starts.is_stray(pattern, tapped, start, index) {
+            result.report.contains(stray_line(tapped, index, map.rate))
+          }
+        }
+    }
+  }
+
   fitted = fitting.fit(request.pattern, request.tapped, request.tolerance, request.allows_strays)
   spec core = fitted.section
   opened = if request.keeps_before { fitted } else { fitted.extended_backward() }
@@ -253,12 +265,16 @@ fn stray_lines(request: Request, start: Size, rate: Rate) -> List<Text> {
   var lines = List<Text>()
   for index in 0..tapped.size - 1 {
     if starts.is_stray(request.pattern, tapped, start, index) {
-      from = times.clock(tapped[index].sample, rate)
-      lines.push("Left a stray at {from}-{times.clock(tapped[index + 1].sample, rate)}.\n")
+      lines.push(stray_line(tapped, index, rate))
     }
   }
 
   lines
+}
+
+fn stray_line(tapped: Taps, index: Size, rate: Rate) -> Text {
+  from = times.clock(tapped[index].sample, rate)
+  "Left a stray at {from}-{times.clock(tapped[index + 1].sample, rate)}.\n"
 }
 
 fn summary(map: BeatMap, request: Request) -> Text {

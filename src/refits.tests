@@ -277,6 +277,7 @@ fn expect_agreement(requests: [Request], first_steps: [Int]) {
     outcome = refit(map, asked)
     expect_beats(plain_beats(map), plain_beats(outcome.map), asked, first_steps[index])
     expect_tempos(plain_beats(outcome.map), asked, first_steps[index])
+    expect_strays(outcome, asked, first_steps[index])
     expect_places(map, outcome)
     expect_rows(map, outcome, asked)
 
@@ -382,6 +383,23 @@ fn expect_tempos(now: [PlainBeat], asked: Request, first_step: Int) {
       elapsed += beat.pulses
     }
   }
+}
+
+// The report lists the model's strays in order, and no others.
+fn expect_strays(outcome: Outcome, asked: Request, first_step: Int) {
+  taps = asked.tapped.map(tap => tap.sample)
+  gaps = List.filled_by(taps.size - 1, at => taps[at + 1] - taps[at])
+  var lines = List<Text>()
+  for at, is_stray in plain_strays(
+    asked.pattern.pulses.map(length => Int(length)),
+    gaps,
+    first_step,
+  ) {
+    span = "{times.clock(taps[at], 1000)}-{times.clock(taps[at + 1], 1000)}"
+    if is_stray { lines.push("Left a stray at {span}.") }
+  }
+
+  expect lines_about(outcome, "stray") == lines
 }
 
 fn without_stand_in(beats: [PlainBeat], tap: Int, beat_length: Int) -> List<PlainBeat> {
