@@ -75,6 +75,13 @@ pub fn fit(pattern: Pattern, tapped: Taps, tolerance: Sample, allows_strays: Boo
 
   claim (fails starts.Problem(:tie(_))) == starts.needs_mark(pattern, tapped, allows_strays)
 
+  // No beat is a stray, unless that's allowed.
+  claim if succeeds and not allows_strays {
+    every index in 0..tapped.size - 1 {
+      not starts.is_stray(pattern, tapped, result.section.first().beat, index)
+    }
+  }
+
   // No stray counts toward the tempo at either end, unless all 16 beats there are strays.
   claim if succeeds {
     start = result.section.first().beat

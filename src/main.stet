@@ -155,7 +155,7 @@ spec fn is_asked_for(request: Request, map: BeatMap, tap_text: Str, options: Fit
         and request.tapped == mended.tapped
         and request.changes == mended.changes
     } else {
-      request.tapped == tapped and request.changes is none
+      request.tapped == tapped and request.changes.is_empty()
     }
     and options.tolerance.to_sample(map.rate) == request.tolerance
     and request.allows_strays == options.allow_strays
@@ -171,7 +171,7 @@ fn refit(edit map: BeatMap, tap_text: Str, options: FitOptions) -> Text {
   // The taps that are fitted are those in the file, but for the changes that the report is given.
   claim before refits.refit(was, request) {
     taps.read(tap_text, was.rate, was.length, options.first_beat) returns tapped
-      and mends.is_accounted_for(tapped, request.tapped, request.changes else [])
+      and mends.is_accounted_for(tapped, request.tapped, request.changes)
       and mends.keeps_ends_and_marks(tapped, request.tapped)
   }
 

@@ -308,6 +308,8 @@ test "a pause doesn't slow the grid beyond the taps" with scenarios {
       "3600 *\n4000\n4400\n4800\n5400\n5800\n6200\n6600\n9200\n9600\n10000\n10400\n11000\n",
     )
     expect output_of("fit n held --pattern 2+2+2+3 --allow-strays") == """
+      Left a stray at 0:06.600-0:09.200.
+
       2+2+2+3 fits 13 taps. The first is beat 3.1, and the grid has 6 anchors.
 
       kind  name  was      now      moved
@@ -457,14 +459,15 @@ test "a pause isn't mended, and is reported if it's allowed" with scenarios {
   })
 }
 
-test "with nothing to mend, --mend only reports the strays" with scenarios {
+test "with nothing to mend, --mend changes nothing in the report" with scenarios {
   with_map(() => {
     expect output_of("fit m taps --pattern 2+2+2+3 --mend --dry-run")
       == output_of("fit m taps --pattern 2+2+2+3 --dry-run")
 
     write_slips("0 * 400 800 1200 2400 2800 3200")
     held = "fit m slips --pattern 2+2+2+3 --allow-strays --dry-run"
-    expect output_of("{held} --mend") == "Left a stray at 0:01.200-0:02.400.\n\n" + output_of(held)
+    expect output_of("{held} --mend") == output_of(held)
+    expect output_of(held).starts_with("Left a stray at 0:01.200-0:02.400.\n\n2+2+2+3 fits")
   })
 }
 

@@ -20,10 +20,10 @@ pub data Request {
   tapped: Taps,
   tolerance: Sample,
   allows_strays: Bool = false,
-  keeps_before: Bool = false,     // the old beats before the first tap
-  keeps_after: Bool = false,      // the old beats after the last tap
-  resizes_loops: Bool = false,    // those that the fit leaves broken
-  changes: List<Change>? = none,  // what mending did to the taps, if it was asked for
+  keeps_before: Bool = false,   // the old beats before the first tap
+  keeps_after: Bool = false,    // the old beats after the last tap
+  resizes_loops: Bool = false,  // those that the fit leaves broken
+  changes: List<Change> = [],   // what mending did to the taps
 }
 
 pub data Outcome { map: BeatMap, report: Text }
@@ -164,8 +164,8 @@ pub fn refit(map: BeatMap, request: Request) -> Outcome {
   }
 
   // The report tells of every tap that was dropped or added.
-  claim if succeeds and request.changes is some(changes) {
-    every change in changes { result.report.contains(change.report_line(map.rate)) }
+  claim if succeeds {
+    every change in request.changes { result.report.contains(change.report_line(map.rate)) }
   }
 
   // It tells of every stray among the taps, on the steps that they now have.
@@ -208,7 +208,16 @@ pub fn refit(map: BeatMap, request: Request) -> Outcome {
     }
   }
 
-  mending = mend_lines(request, fitted.section.first().beat, map.rate)
+  start = fitted.section.first().beat
+  opening = notices(request, start, map.rate)
+  prove start < pattern.pulses.size and on_taps(grid, tapped).first()?.step == start
+  prove every index in 0..tapped.size - 1 {
+    if starts.is_stray(pattern, tapped, start, index) returns true
+        and stray_line(tapped, index, map.rate) returns line {
+      opening.contains(line)
+    }
+  }
+
   loops = loop_lines(map, now, broken)
   prove every name, place in now.places {
     if place.is_broken(grid) { broken.has(name) and loops.contains("Loop \"{name}\"") }
@@ -226,12 +235,12 @@ pub fn refit(map: BeatMap, request: Request) -> Outcome {
     }
   }
 
-  Outcome { map: now, report: mending + summary(now, request) + moves(map, now, request) + loops }
+  Outcome { map: now, report: opening + summary(now, request) + moves(map, now, request) + loops }
 }
 
 // Asking for mends changes the map only through the taps.
 pub proof fn changes_are_only_reported(map: BeatMap, request: Request) {
-  claim if refit(map, Request { ..request, changes: none }) returns plain
+  claim if refit(map, Request { ..request, changes: [] }) returns plain
       and refit(map, request) returns mended {
     mended.map == plain.map
   }
@@ -249,18 +258,30 @@ pub proof fn resizing_only_mends_loops(map: BeatMap, request: Request) {
   }
 }
 
-// A line for each tap that was dropped or added, and then for each stray that's left.
-fn mend_lines(request: Request, start: Size, rate: Rate) -> Text {
-  claim if request.changes is some(changes) {
-    every change in changes { result.contains(change.report_line(rate)) }
+// The report begins with a line for each tap that was dropped or added, and then for each stray.
+fn notices(request: Request, start: Size, rate: Rate) -> Text {
+  claim every change in request.changes { result.contains(change.report_line(rate)) }
+  claim every index in 0..request.tapped.size - 1 {
+    if request.allows_strays and starts.is_stray(request.pattern, request.tapped, start, index) {
+      result.contains(stray_line(request.tapped, index, rate))
+    }
   }
 
-  changes = request.changes else return ""
-  lines = changes.map(change => change.report_line(rate)) + stray_lines(request, start, rate)
+  lines =
+    request.changes.map(change => change.report_line(rate)) + stray_lines(request, start, rate)
   if lines.is_empty() { "" } else { lines.join("") + "\n" }
 }
 
 fn stray_lines(request: Request, start: Size, rate: Rate) -> List<Text> {
+  claim every index in 0..request.tapped.size - 1 {
+    if request.allows_strays and starts.is_stray(request.pattern, request.tapped, start, index) {
+      result.has(stray_line(request.tapped, index, rate))
+    }
+  }
+
+  // Taps only fit with a stray if it's allowed.
+  if not request.allows_strays { return [] }
+
   tapped = request.tapped
   var lines = List<Text>()
   for index in 0..tapped.size - 1 {
@@ -273,6 +294,8 @@ fn stray_lines(request: Request, start: Size, rate: Rate) -> List<Text> {
 }
 
 fn stray_line(tapped: Taps, index: Size, rate: Rate) -> Text {
+  require index < tapped.size - 1
+
   from = times.clock(tapped[index].sample, rate)
   "Left a stray at {from}-{times.clock(tapped[index + 1].sample, rate)}.\n"
 }

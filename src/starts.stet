@@ -143,6 +143,9 @@ pub fn is_stray(pattern: Pattern, tapped: Taps, start: Size, index: Size) -> Boo
 // The first tap that ends a stray beat.
 fn first_stray(pattern: Pattern, tapped: Taps, start: Size) -> Size? {
   claim if is_even(pattern, tapped, start) { result is none }
+  claim if result is none {
+    every index in 0..tapped.size - 1 { not is_stray(pattern, tapped, start, index) }
+  }
 
   for index in 0..tapped.size - 1 {
     if is_stray(pattern, tapped, start, index) { return index + 1 }
@@ -359,6 +362,11 @@ pub fn choose(pattern: Pattern, tapped: Taps, allows_strays: Bool = false) -> Si
         or roughness(pattern, tapped, other, allows_strays)
           > 2 * roughness(pattern, tapped, result, allows_strays) + slip
     }
+  }
+
+  // No beat is a stray, unless that's allowed.
+  claim if succeeds and not allows_strays {
+    every index in 0..tapped.size - 1 { not is_stray(pattern, tapped, result, index) }
   }
 
   // With eight taps or fewer, no pulse is over a third longer than another, unless that's allowed.
