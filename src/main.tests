@@ -725,6 +725,22 @@ test "each stray that's let through is listed, so a missed tap isn't hidden" wit
   })
 }
 
+test "in 3+1+2+2, a missed tap next to an end is refused, and --mend adds it" with scenarios {
+  with_long_map(() => {
+    write_slips(
+      "1000 * 1600 1800 2200 2600 3200 3400 3800 4200 4800 5000 5400 5800 6400 6600 7000 7400 8200"
+    )
+    expect_failure(
+      "fit m slips --pattern 3+1+2+2",
+      1,
+      "taps, line 18: this tap doesn't fit the pattern. Was one missed or doubled near here? If not, use --allow-strays. If so, correct the taps or use --mend",
+    )
+    expect output_of("fit m slips --pattern 3+1+2+2 --mend")
+      .starts_with("Added 0:08.000 after line 17.\n\n3+1+2+2 fits 19 taps.")
+    expect output_of("beats m").contains("6.1\t9000\t")
+  })
+}
+
 table Edit | arguments: Str {
   add_cue  | "cue m b --beat 2.1"
   add_loop | "loop m b --beats 1.1 2.1"
