@@ -196,6 +196,22 @@ test "the strays are the model's" (lengths: Lengths, seed: u64) {
   }
 }
 
+test "in any pattern, a beat that swallows the next is a stray" (lengths: Lengths, step: u8) {
+  pulses = lengths.map(length => "{length}").join("+")
+  start = Int(step) % lengths.size
+  played = Band { pulses, start, count: 24 }.tapped()
+
+  // After the missed tap, the taps are on the wrong steps, so this stops there.
+  for missed in 4..played.size - 1 {
+    tapped = taps_at(played[..missed] + [played[missed + 1]])
+    expect is_stray(pattern(pulses), tapped, start, missed - 1)
+  }
+
+  // The same goes for the first beat, where it's the taps before the miss that are on wrong steps.
+  early = taps_at([played[0]] + played[2..])
+  expect is_stray(pattern(pulses), early, start + 1, 0)
+}
+
 test "every start's score is the model's" (lengths: Lengths, gaps: List<u16>, allows_strays: Bool) {
   plain_gaps = [1] + gaps.map(gap => Int(gap) + 1)
   samples = List.filled_by(plain_gaps.size + 1, at => plain_gaps[..at].sum())
