@@ -37,7 +37,8 @@
 - A mark wins unless it makes a stray, even over taps that fit another start far better. So with
   beats as alike as 3+3+4, a mark on the wrong line may be accepted.
 - A tap is a stray if its pulse is over a third longer, or a quarter shorter, than the median of the
-  seven beats around it. A mark doesn't excuse a stray, and `--allow-strays` doesn't settle a tie.
+  seven beats around it. So is a beat that's too long by over half the pattern's shortest beat, both
+  taken at that median pulse. A mark doesn't excuse a stray, and `--allow-strays` doesn't settle a tie.
 - With eight taps or fewer, a start also counts as having a stray if any beat's pulse is over a third
   longer than any other's. That goes for ties, marks and `--mend` too. It makes no beat a stray, so
   nothing is listed for it, or left out of a tempo. If no start has a beat that's a stray, the line

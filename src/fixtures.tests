@@ -62,7 +62,10 @@ pub fn plain_strays(lengths: [Int], gaps: [Int], start: Int) -> List<Bool> {
   List.filled_by(pulses.size, at => {
     around = if at < 3 { pulses.first_items(7) } else { pulses.first_items(at + 4).last_items(7) }
     median = around.sorted()[around.size / 2]
-    3 * pulses[at] > 4 * median or 4 * pulses[at] < 3 * median
+    excess = (pulses[at] - median) * lengths[(start + at) % lengths.size]
+    3 * pulses[at] > 4 * median
+      or 4 * pulses[at] < 3 * median
+      or 2 * excess > lengths.sorted()[0] * median
   })
 }
 

@@ -30,6 +30,8 @@ pub Pattern is Shown, FromText {
 
 pub fn Pattern.beats_per_bar(self) -> Int { @pulses.size }
 
+pub fn Pattern.shortest_beat(self) -> Pulses { @pulses.min() else panic("a pattern has a beat") }
+
 // A beat's place in its bar, where the first is 0.
 pub fn Pattern.step_of(self, beat: BeatNumber) -> Size { beat % @pulses.size }
 

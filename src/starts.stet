@@ -96,6 +96,11 @@ fn TappedBeat.is_far_slower(self, other: TappedBeat) -> Bool {
   3 * @gap * other.pulses > 4 * other.gap * @pulses
 }
 
+// Whether it's too long by over half of the `shortest` beat, with both taken at the other's pulse.
+fn TappedBeat.overruns(self, other: TappedBeat, shortest: Pulses) -> Bool {
+  2 * @gap * other.pulses > other.gap * (2 * @pulses + shortest)
+}
+
 // The samples from one tap to the next, and the pulses that the pattern gives that beat.
 pub spec fn samples_in(tapped: Taps, index: Int) -> Int {
   if 0 <= index < tapped.size - 1 { tapped[index + 1].sample - tapped[index].sample } else { 0 }
@@ -115,24 +120,43 @@ spec fn is_even(pattern: Pattern, tapped: Taps, start: Size) -> Bool {
   }
 }
 
+// Whether they're even, and at no beat's pulse is another too long by over half of any in the bar.
+spec fn is_steady(pattern: Pattern, tapped: Taps, start: Size) -> Bool {
+  is_even(pattern, tapped, start) and every one in 0..tapped.size - 1 {
+    every other in 0..tapped.size - 1 {
+      every length in pattern.pulses {
+        2 * samples_in(tapped, one) * pulses_in(pattern, start + other)
+          <= samples_in(tapped, other) * (2 * pulses_in(pattern, start + one) + length)
+      }
+    }
+  }
+}
+
+// In a pattern of just 2s and 3s, it's enough that they're even.
+pub proof fn twos_and_threes_are_steady(pattern: Pattern, tapped: Taps, start: Size) {
+  require every length in pattern.pulses { 2 <= length <= 3 }
+  claim is_steady(pattern, tapped, start) == is_even(pattern, tapped, start)
+}
+
 fn tapped_beat(pattern: Pattern, tapped: Taps, start: Size, index: Size) -> TappedBeat {
   TappedBeat { gap: gap_after(tapped, index), pulses: pattern.length_of(start + index) }
 }
 
 // Whether the beat from this tap to the next is over a third longer, or a quarter shorter, than the
-// pulse around it calls for. That pulse is a median of seven beats, so it follows even a sudden
-// change of tempo.
+// pulse around it calls for, or too long by over half the pattern's shortest beat. That pulse is a
+// median of seven beats, so it follows even a sudden change of tempo.
 pub fn is_stray(pattern: Pattern, tapped: Taps, start: Size, index: Size) -> Bool {
   require index < tapped.size - 1
-  claim if is_even(pattern, tapped, start) { not result }
+  claim if is_steady(pattern, tapped, start) { not result }
 
   beat = tapped_beat(pattern, tapped, start, index)
+  shortest = pattern.shortest_beat()
   width = min(7, tapped.size - 1)
   from = (index - width / 2).clamp(0, tapped.size - 1 - width)
   var quicker = 0, slower = 0
   for at in from..from + width {
     other = tapped_beat(pattern, tapped, start, at)
-    if beat.is_far_slower(other) { quicker += 1 }
+    if beat.is_far_slower(other) or beat.overruns(other, shortest) { quicker += 1 }
     if other.is_far_slower(beat) { slower += 1 }
   }
 
@@ -142,7 +166,7 @@ pub fn is_stray(pattern: Pattern, tapped: Taps, start: Size, index: Size) -> Boo
 
 // The first tap that ends a stray beat.
 fn first_stray(pattern: Pattern, tapped: Taps, start: Size) -> Size? {
-  claim if is_even(pattern, tapped, start) { result is none }
+  claim if is_steady(pattern, tapped, start) { result is none }
   claim if result is none {
     every index in 0..tapped.size - 1 { not is_stray(pattern, tapped, start, index) }
   }
@@ -175,8 +199,8 @@ fn first_uneven(pattern: Pattern, tapped: Taps, start: Size) -> Size? {
 
 // A few uneven taps count as having a stray, even if none of their beats is one.
 fn has_stray(pattern: Pattern, tapped: Taps, start: Size) -> Bool {
-  // Even taps are never blamed.
-  claim if is_even(pattern, tapped, start) { not result }
+  // Steady taps are never blamed.
+  claim if is_steady(pattern, tapped, start) { not result }
 
   first_stray(pattern, tapped, start) is not none
     or first_uneven(pattern, tapped, start) is not none

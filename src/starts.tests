@@ -143,6 +143,12 @@ test "a beat that's exactly a third longer, or a quarter shorter, isn't a stray"
   expect start_of("5", [0, 4016, 8032, 11_043, 15_059]) fails :stray_tap(4)
 }
 
+test "a beat may be too long by exactly half the shortest, and too short by more" {
+  gaps: List<Int> = [600, 200, 400, 400, 600, 200, 400, 400]
+  expect start_of("3+1+2+2", samples_of(gaps + [each(450, 700)])) == 0
+  expect start_of("3+1+2+2", samples_of(gaps + [701])) fails :stray_tap(10)
+}
+
 test "eight taps may have pulses exactly a third apart, and nine may have more" {
   gaps: List<Int> = [300, 350, 350, 350, 350, 350]
   expect start_of("1", samples_of(gaps + [400])) == 0

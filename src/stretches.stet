@@ -62,7 +62,7 @@ pub fn Ruler.new(pattern: Pattern, tapped: Taps) -> Ruler {
     tapped,
     usual_bars: usual_bars(tapped, pattern.pulses.size),
     bar_pulses: pattern.pulses.sum(),
-    shortest_beat: pattern.pulses.min() else panic("a pattern has a beat"),
+    shortest_beat: pattern.shortest_beat(),
   }
 }
 
