@@ -741,6 +741,28 @@ test "in 3+1+2+2, a missed tap next to an end is refused, and --mend adds it" wi
   })
 }
 
+test "a forgotten keep option is reported by the dances that it erases" with scenarios {
+  with_long_map(() => {
+    fit_medley()
+    write_slips("0 * 400 800 1200 1800 2600 3000 3600 4000 4400 4800 5400")
+    report = """
+      Left a stray at 0:01.800-0:02.600.
+      Left a stray at 0:03.000-0:03.600.
+      Left a stray at 0:03.600-0:04.000.
+      Left a stray at 0:04.800-0:05.400.
+      Erased the 3+2+2 dance (0:03.800-0:05.420).
+      Erased the 3+2+2+2 dance (0:05.690-0:19.290).
+
+      2+2+2+3 fits 12 taps. The first is beat 1.1, and the grid has 9 anchors.
+
+      """
+    expect output_of("fit m slips --pattern 2+2+2+3 --allow-strays --dry-run")
+      == report + "\nThis was a dry run, so nothing was saved.\n"
+    expect output_of("fit m slips --pattern 2+2+2+3 --allow-strays") == report
+    expect not output_of("show m").contains("3+2+2")
+  })
+}
+
 table Edit | arguments: Str {
   add_cue  | "cue m b --beat 2.1"
   add_loop | "loop m b --beats 1.1 2.1"
