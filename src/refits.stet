@@ -41,6 +41,13 @@ spec fn after_taps(grid: Grid, tapped: Taps) -> [Played] {
   sections.later_than(grid.played(), tapped[tapped.size - 1].sample)
 }
 
+// Whether a grid has none of an old dance's beats, and that dance's pattern is worth telling of.
+spec fn is_loss(dance: Section, grid: Grid, fitted: Pattern) -> Bool {
+  dance.pattern.pulses != [1, 1, 1, 1] and dance.pattern != fitted and every was in dance.played() {
+    every now in grid.played() { now.sample != was.sample or now.pattern != was.pattern }
+  }
+}
+
 pub fn refit(map: BeatMap, request: Request) -> Outcome {
   spec pattern = request.pattern
   spec tapped = request.tapped
@@ -180,6 +187,15 @@ pub fn refit(map: BeatMap, request: Request) -> Outcome {
     }
   }
 
+  // It tells of every dance that's erased, unless it's in 1+1+1+1 or the pattern being fitted.
+  claim if succeeds {
+    every dance in map.grid.sections {
+      if is_loss(dance, result.map.grid, pattern) {
+        result.report.contains(erased_line(dance, map.rate))
+      }
+    }
+  }
+
   fitted = fitting.fit(request.pattern, request.tapped, request.tolerance, request.allows_strays)
   spec core = fitted.section
   opened = if request.keeps_before { fitted } else { fitted.extended_backward() }
@@ -298,6 +314,11 @@ fn stray_line(tapped: Taps, index: Size, rate: Rate) -> Text {
 
   from = times.clock(tapped[index].sample, rate)
   "Left a stray at {from}-{times.clock(tapped[index + 1].sample, rate)}.\n"
+}
+
+fn erased_line(dance: Section, rate: Rate) -> Text {
+  from = times.clock(dance.first().sample, rate)
+  "Erased the {dance.pattern} dance ({from}-{times.clock(dance.last().sample, rate)}).\n"
 }
 
 fn summary(map: BeatMap, request: Request) -> Text {

@@ -278,6 +278,7 @@ fn expect_agreement(requests: [Request], first_steps: [Int]) {
     expect_beats(plain_beats(map), plain_beats(outcome.map), asked, first_steps[index])
     expect_tempos(plain_beats(outcome.map), asked, first_steps[index])
     expect_strays(outcome, asked, first_steps[index])
+    expect_erasures(plain_beats(map), outcome, asked)
     expect_places(map, outcome)
     expect_rows(map, outcome, asked)
 
@@ -400,6 +401,22 @@ fn expect_strays(outcome: Outcome, asked: Request, first_step: Int) {
   }
 
   expect lines_about(outcome, "stray") == lines
+}
+
+// The report lists the old dances that keep no beat in order, and no others.
+fn expect_erasures(was: [PlainBeat], outcome: Outcome, asked: Request) {
+  now = Set.of(plain_beats(outcome.map).map(beat => (beat.sample, "{beat.pattern}")))
+  var lines = List<Text>()
+  for dance in was.chunks_by(beat => beat.section) {
+    name = "{dance[0].pattern}"
+    if name == "1+1+1+1" or name == "{asked.pattern}" { continue }
+    if dance.any(beat => now.has((beat.sample, name))) { continue }
+
+    span = "{times.clock(dance[0].sample, 1000)}-{times.clock(dance[dance.size - 1].sample, 1000)}"
+    lines.push("Erased the {name} dance ({span}).")
+  }
+
+  expect lines_about(outcome, "erased") == lines
 }
 
 fn without_stand_in(beats: [PlainBeat], tap: Int, beat_length: Int) -> List<PlainBeat> {
