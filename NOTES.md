@@ -27,6 +27,7 @@
 14. Apart from the one beat next to an end tap, a keep option drops only beats that fall inside what
     becomes a full beat.
 15. I'm told of every stray that's let through.
+16. I'm told of every dance that's erased, unless it's in 1+1+1+1 or the pattern being fitted.
 
 ## Other rules
 - A start is scored by how much the pulse changes from beat to beat, squared and added up. Another
@@ -101,7 +102,7 @@
   ones count. An added tap is blamed as the next kept line. It's never suggested for a mark: a tap
   whole bars later is.
 - The report begins with each tap dropped or added, in order of time, and the dropped one first if
-  they're equal. The strays come next.
+  they're equal. The strays come next, and then the erased dances.
 - With `--mend`, a request for a mark adds that a marked tap is never dropped.
 - My tap file is never written.
 

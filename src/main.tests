@@ -309,6 +309,7 @@ test "a pause doesn't slow the grid beyond the taps" with scenarios {
     )
     expect output_of("fit n held --pattern 2+2+2+3 --allow-strays") == """
       Left a stray at 0:06.600-0:09.200.
+      Erased the 2+2+3 dance (0:03.779-0:19.979).
 
       2+2+2+3 fits 13 taps. The first is beat 3.1, and the grid has 6 anchors.
 

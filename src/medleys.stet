@@ -136,6 +136,33 @@ pub fn splice(old_grid: Grid, section: Section, keeps_before: Bool, keeps_after:
   Grid.of(parts) else panic("the kept beats are outside the new section")
 }
 
+// Whether a spliced grid still has any beats of an old dance, which isn't in the new pattern. What
+// a splice takes out is all in one run, so they'd include the dance's first beat or its last.
+pub fn keeps_some_of(grid: Grid, dance: Section) -> Bool {
+  claim if result {
+    any was in dance.played() {
+      any now in grid.played() { now.sample == was.sample and now.pattern == was.pattern }
+    }
+  }
+
+  proof sections.played_rise(dance)
+  grid.sections.any(part => {
+    (has_beat_on(part, dance.first().sample) or has_beat_on(part, dance.last().sample))
+      and part.pattern == dance.pattern
+  })
+}
+
+fn has_beat_on(section: Section, sample: Sample) -> Bool {
+  claim if result {
+    any beat in section.played() { beat.sample == sample }
+  }
+
+  if sample < section.first().sample or sample > section.last().sample { return false }
+  beat = section.first_from(sample)
+  prove section.played()[beat - section.first().beat].sample == section.position(beat)
+  section.sample_of(beat) == sample
+}
+
 // The old dances before a new one, less the last if it's left over.
 fn without_last_leftover(take before: List<Section>, new: Section) -> List<Section> {
   claim is_cut_before(played_in(old before), played_in(result), result, new.first().sample)

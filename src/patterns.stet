@@ -28,6 +28,9 @@ pub Pattern is Shown, FromText {
   }
 }
 
+// The pattern of a new map, as most programs would guess it.
+pub fn four_beats() -> Pattern { Pattern { pulses: [1, 1, 1, 1] } }
+
 pub fn Pattern.beats_per_bar(self) -> Int { @pulses.size }
 
 pub fn Pattern.shortest_beat(self) -> Pulses { @pulses.min() else panic("a pattern has a beat") }

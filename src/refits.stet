@@ -225,7 +225,7 @@ pub fn refit(map: BeatMap, request: Request) -> Outcome {
   }
 
   start = fitted.section.first().beat
-  opening = notices(request, start, map.rate)
+  opening = notices(request, start, erased_dances(map.grid, grid, request.pattern), map.rate)
   prove start < pattern.pulses.size and on_taps(grid, tapped).first()?.step == start
   prove every index in 0..tapped.size - 1 {
     if starts.is_stray(pattern, tapped, start, index) returns true
@@ -274,8 +274,10 @@ pub proof fn resizing_only_mends_loops(map: BeatMap, request: Request) {
   }
 }
 
-// The report begins with a line for each tap that was dropped or added, and then for each stray.
-fn notices(request: Request, start: Size, rate: Rate) -> Text {
+// The report begins with a line for each tap that was dropped or added, then for each stray, and
+// then for each dance that was erased.
+fn notices(request: Request, start: Size, erased: [Section], rate: Rate) -> Text {
+  claim every dance in erased { result.contains(erased_line(dance, rate)) }
   claim every change in request.changes { result.contains(change.report_line(rate)) }
   claim every index in 0..request.tapped.size - 1 {
     if request.allows_strays and starts.is_stray(request.pattern, request.tapped, start, index) {
@@ -283,8 +285,9 @@ fn notices(request: Request, start: Size, rate: Rate) -> Text {
     }
   }
 
-  lines =
-    request.changes.map(change => change.report_line(rate)) + stray_lines(request, start, rate)
+  lines = request.changes.map(change => change.report_line(rate))
+    + stray_lines(request, start, rate)
+    + erased.map(dance => erased_line(dance, rate))
   if lines.is_empty() { "" } else { lines.join("") + "\n" }
 }
 
@@ -314,6 +317,19 @@ fn stray_line(tapped: Taps, index: Size, rate: Rate) -> Text {
 
   from = times.clock(tapped[index].sample, rate)
   "Left a stray at {from}-{times.clock(tapped[index + 1].sample, rate)}.\n"
+}
+
+// Replacing the four-beat grid, or an earlier fit in the same pattern, is what a fit is for.
+fn erased_dances(was: Grid, now: Grid, fitted: Pattern) -> List<Section> {
+  claim every dance in was.sections {
+    if is_loss(dance, now, fitted) { result.has(dance) }
+  }
+
+  was.sections.filter(dance => {
+    dance.pattern != patterns.four_beats()
+      and dance.pattern != fitted
+      and not medleys.keeps_some_of(now, dance)
+  })
 }
 
 fn erased_line(dance: Section, rate: Rate) -> Text {

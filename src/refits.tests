@@ -85,6 +85,23 @@ test "a move is only outside the taps on a side whose beats were guessed" {
   expect not rows.any(row => row.contains("first") or row.contains("last"))
 }
 
+test "a dance is erased if it is tapped over or left over, even with both keep options" {
+  map = BeatMap(1000, 6000, grid([
+    section("2+3", [(0, 0), (2, 500)]),
+    section("2+2+2+2", [(0, 600)]),
+    section("3+2", [(0, 900), (1, 1200)]),
+    section("1+1+1", [(0, 3500), (1, 3650)]),
+  ]))
+  asked = Request { ..request(), keeps_before: true, keeps_after: true }
+  expect lines_about(refit(map, asked), "erased")
+    == ["Erased the 3+2 dance (0:00.900-0:01.200).", "Erased the 1+1+1 dance (0:03.500-0:03.650)."]
+
+  // Without the beat on 600, the one on 500 is full if the taps begin on 700.
+  early = Request { ..asked, tapped: taps_at([700, 800], [1]) }
+  expect lines_about(refit(map, early), "erased")
+    == ["Erased the 2+2+2+2 dance (0:00.600-0:00.600)."]
+}
+
 // The proofs don't cover a call that panics, so this tries the limits of what a file can hold.
 test "taps anywhere in the longest track are fitted, however close or far apart" (
   pulses: List<patterns.Pulses>,

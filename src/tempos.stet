@@ -81,7 +81,7 @@ pub fn extend_backward(section: Section, tempo: Tempo) -> Section {
 pub fn four_beat_section(first: Sample, tempo: Tempo, end: Sample) -> Section {
   require first <= end
 
-  start = Section.of(Pattern { pulses: [1, 1, 1, 1] }, [Anchor { beat: 0, sample: first }])
+  start = Section.of(patterns.four_beats(), [Anchor { beat: 0, sample: first }])
     else panic("one anchor is a section")
   extend_forward(start, tempo, end)
 }
