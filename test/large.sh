@@ -64,3 +64,9 @@ grep -q 'fits 1000000 taps' report
 test "$(grep -c '^Added' report) $(grep -c '^Dropped' report)" = "3334 3333"
 "$PROGRAM" beats night.beats | cut -f 2 | paste - taps > pairs
 awk '$1 - $2 > 1103 || $2 - $1 > 1103 { print "mended to over 25 ms from its beat:", $0; exit 1 }' pairs
+
+# A tap that's missed early puts half of the later beats astray. Each is listed, and so is the dance
+# that the fit erases.
+sed 10d taps > missed
+"$PROGRAM" fit medley.beats missed --pattern 2+2+2+3 --first-beat 1 --allow-strays > report
+test "$(grep -c '^Left a stray' report) $(grep -c '^Erased the 2+3 dance' report)" = "499995 1"
