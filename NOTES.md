@@ -4,6 +4,8 @@
 - If my taps carry on in step from the kept beats next to them, those beats are part of the fitted
   dance. Should old beats that are left over beyond those be dropped too? They're kept for now, since
   they aren't next to my taps.
+- Should `--mend --allow-strays` mend a few uneven taps, none of which is a stray? It does for now, as
+  `--mend` alone would, since they count as having a stray. It takes a bar of one or two beats.
 
 ## Rules that must always hold
 1. Every beat is on a whole sample, later than the beat before it.
