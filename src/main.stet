@@ -175,6 +175,9 @@ fn refit(edit map: BeatMap, tap_text: Str, options: FitOptions) -> Text {
       and mends.keeps_ends_and_marks(tapped, request.tapped)
   }
 
+  // A tie between ways to mend is passed on.
+  claim if mends.mend failed starts.Problem(:tie(_)) { fails starts.Problem(:tie(_)) }
+
   var request = Request {
     pattern: options.pattern,
     tapped: taps.read(tap_text, map.rate, map.length, options.first_beat),
