@@ -159,7 +159,6 @@ fn has_beat_on(section: Section, sample: Sample) -> Bool {
 
   if sample < section.first().sample or sample > section.last().sample { return false }
   beat = section.first_from(sample)
-  prove section.played()[beat - section.first().beat].sample == section.position(beat)
   section.sample_of(beat) == sample
 }
 

@@ -156,8 +156,6 @@ proof fn full_beats_stay_full(dance: Section, longer: Section) {
   prove longer.played()[0] == dance.played()[0]
   prove every beat in dance.first().beat..=dance.last().beat {
     longer.position(beat) == dance.position(beat)
-  } by {
-    prove longer.played()[beat - dance.first().beat] == dance.played()[beat - dance.first().beat]
   }
 }
 
