@@ -4,6 +4,9 @@
 - If my taps carry on in step from the kept beats next to them, those beats are part of the fitted
   dance. Should old beats that are left over beyond those be dropped too? They're kept for now, since
   they aren't next to my taps.
+- Should `--keep-after` spare the next dance's first beat if my last tap's beat is full? It doesn't, so
+  a dance in 2+2+3+1 that's fitted after the one that follows it can drop that one's first beat, which
+  is under half of the 3 away. Only `--keep-before` was to change.
 - Should `--mend --allow-strays` mend a few uneven taps, none of which is a stray? It does for now, as
   `--mend` alone would, since they count as having a stray. It takes a bar of one or two beats.
 
