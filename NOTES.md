@@ -1,15 +1,5 @@
 # Notes
 
-## Open questions
-- If my taps carry on in step from the kept beats next to them, those beats are part of the fitted
-  dance. Should old beats that are left over beyond those be dropped too? They're kept for now, since
-  they aren't next to my taps.
-- Should `--keep-after` spare the next dance's first beat if my last tap's beat is full? It doesn't, so
-  a dance in 2+2+3+1 that's fitted after the one that follows it can drop that one's first beat, which
-  is under half of the 3 away. Only `--keep-before` was to change.
-- Should `--mend --allow-strays` mend a few uneven taps, none of which is a stray? It does for now, as
-  `--mend` alone would, since they count as having a stray. It takes a bar of one or two beats.
-
 ## Rules that must always hold
 1. Every beat is on a whole sample, later than the beat before it.
 2. Every anchor is hit exactly.
@@ -71,7 +61,8 @@
   where they meet isn't a dance's last, and a loop over it can pass however long it is.
 - Bar 1 is the first whole bar, and a pickup is bar 0. A change of pattern begins a new bar, and so
   does a refitted stretch that's out of step with the beats before it.
-- Old beats that are left over are dropped before my taps first, and then after them. If that leaves
+- Old beats that are left over are only dropped next to my taps, so those beyond kept beats that my
+  taps join in step stay. They're dropped before my taps first, and then after them. If that leaves
   two dances in the same pattern and in step, they become one.
 - Where a keep option cuts between two anchors, it adds anchors to hold the kept beats still, perhaps
   one every few bars.
@@ -86,6 +77,7 @@
 ## Rules of `--mend`
 - A bar's worth is as many taps as the pattern has beats. Nothing is mended under three bars' worth,
   or if any start leaves my taps no stray, even a start that a mark rules out.
+- `--mend --allow-strays` treats a few uneven taps as `--mend` alone does.
 - The usual pulse at a tap comes from my taps up to six bars' worth either side of it. Among those,
   each is timed to the one a bar's worth later. The median, or the longer of two middle ones, is
   divided by the pattern's pulses, and isn't rounded.
