@@ -76,6 +76,7 @@ test "a file that can't be read is reported" with scenarios {
     expect_failure("show x", 2, "x: no such file or folder")
     write_file("m", "WDBF and then something else")
     expect_failure("beats m", 2, "m: it's damaged: its checksum is wrong")
+    expect_failure("show m", 2, "m: it's damaged: its checksum is wrong")
   })
 }
 
@@ -761,6 +762,52 @@ test "a forgotten keep option is reported by the dances that it erases" with sce
       == report + "\nThis was a dry run, so nothing was saved.\n"
     expect output_of("fit m slips --pattern 2+2+2+3 --allow-strays") == report
     expect not output_of("show m").contains("3+2+2")
+  })
+}
+
+test "taps in clock times are fitted from a given first beat, and what's fixed stays"
+    with scenarios {
+  scenarios.run(main, autostart: false, () => {
+    succeed("new m --length 4s --rate 1000 --start 100ms")
+    succeed("cue m speech --at 1.234")
+    succeed("loop m drum --at 100 2100")
+    write_file("taps", "# aksak\n0:01.100\n1.5\n2.11\n2500ms\n3.1s\n3.5\n")
+    options = "--first-beat 4 --tolerance 0 --resize-loops"
+    expect output_of("fit m taps --pattern 2+3+2+3 {options}") == """
+      2+3+2+3 fits 6 taps. The first is beat 1.3, and the grid has 6 anchors.
+
+      Loop "drum" (0:00.100-0:02.100) no longer spans whole bars. It was 1 bar.
+
+      """
+    expect output_of("beats m") == """
+      1.1\t100\t0:00.100\t2
+      1.2\t500\t0:00.500\t3
+      1.3\t1100\t0:01.100\t2
+      1.4\t1500\t0:01.500\t3
+      2.1\t2110\t0:02.110\t2
+      2.2\t2500\t0:02.500\t3
+      2.3\t3100\t0:03.100\t2
+      2.4\t3500\t0:03.500\t3
+
+      """
+
+    succeed("remove m drum")
+    expect output_of("show m") == """
+      0:04.000 long, 4000 samples at 1000 Hz
+
+      pattern 2+3+2+3
+      anchor  sample      time  pulses/min
+         1.1     100  0:00.100       300.0
+         1.3    1100  0:01.100       300.0
+         1.4    1500  0:01.500       295.1
+         2.1    2110  0:02.110       307.7
+         2.2    2500  0:02.500       300.0
+         2.4    3500  0:03.500
+
+      kind  name    beat   sample  time      length
+      cue   speech  fixed  1234    0:01.234
+
+      """
   })
 }
 
