@@ -8,11 +8,12 @@ import ./fitting
 import ./grids { Beat, Grid }
 import ./listings
 import ./map_files
-import ./mends
+import ./mends { Change, Mended }
 import ./patterns { Pattern }
 import ./places { Place }
 import ./readings
 import ./refits { Request }
+import ./reports
 import ./sections { Sample }
 import ./starts
 import ./taps
@@ -146,16 +147,22 @@ fn LoopOptions.place(self, map: BeatMap) -> Place {
   :fixed_loop(sample_at(start, map.rate), sample_at(end, map.rate))
 }
 
-// Whether the request says just what the command line and the taps' file do.
-spec fn is_asked_for(request: Request, map: BeatMap, tap_text: Str, options: FitOptions) -> Bool {
+// Whether the request and the changes say just what the command line and the taps' file do.
+spec fn is_asked_for(
+  request: Request,
+  changes: [Change],
+  map: BeatMap,
+  tap_text: Str,
+  options: FitOptions,
+) -> Bool {
   request.pattern == options.pattern
     and taps.read(tap_text, map.rate, map.length, options.first_beat) returns tapped
     and if options.mend {
       mends.mend(options.pattern, tapped) returns mended
         and request.tapped == mended.tapped
-        and request.changes == mended.changes
+        and changes == mended.changes
     } else {
-      request.tapped == tapped and request.changes.is_empty()
+      request.tapped == tapped and changes.is_empty()
     }
     and options.tolerance.to_sample(map.rate) == request.tolerance
     and request.allows_strays == options.allow_strays
@@ -164,39 +171,52 @@ spec fn is_asked_for(request: Request, map: BeatMap, tap_text: Str, options: Fit
     and request.resizes_loops == options.resize_loops
 }
 
-// Returns the report.
-fn refit(edit map: BeatMap, tap_text: Str, options: FitOptions) -> Text {
-  claim before refits.refit(was, request) { is_asked_for(request, was, tap_text, options) }
+// Fits the map to the taps in a file's text, and returns the report.
+fn apply_taps(edit map: BeatMap, tap_text: Str, options: FitOptions) -> Text {
+  // There's one refit. It's the one that was asked for, and the one that's reported.
+  claim refits.refit.calls.size <= 1
+  claim if succeeds { reports.describe returned _ }
+  claim before reports.describe(was, request, changes, outcome) {
+    is_asked_for(request, changes, was, tap_text, options)
+      and last refits.refit(refitted, asked) returned made
+      and identical(refitted, was)
+      and asked == request
+      and identical(made, outcome)
+  }
 
   // The taps that are fitted are those in the file, but for the changes that the report is given.
-  claim before refits.refit(was, request) {
+  claim before reports.describe(was, request, changes, _) {
     taps.read(tap_text, was.rate, was.length, options.first_beat) returns tapped
-      and mends.is_accounted_for(tapped, request.tapped, request.changes)
+      and mends.is_accounted_for(tapped, request.tapped, changes)
       and mends.keeps_ends_and_marks(tapped, request.tapped)
   }
 
-  // A tie between ways to mend is passed on.
+  // A tie is passed on, whether it's between starts or between ways to mend.
+  claim if refits.refit failed starts.Problem(:tie(_)) { fails starts.Problem(:tie(_)) }
   claim if mends.mend failed starts.Problem(:tie(_)) { fails starts.Problem(:tie(_)) }
 
-  var request = Request {
+  given = taps.read(tap_text, map.rate, map.length, options.first_beat)
+  tolerance = sample_at(options.tolerance, map.rate)
+  Mended { tapped, changes } = take if options.mend {
+    mends.mend(options.pattern, given)
+  } else {
+    Mended { tapped: given }
+  }
+
+  request = Request {
     pattern: options.pattern,
-    tapped: taps.read(tap_text, map.rate, map.length, options.first_beat),
-    tolerance: sample_at(options.tolerance, map.rate),
+    tapped,
+    tolerance,
     allows_strays: options.allow_strays,
     keeps_before: options.keep_before,
     keeps_after: options.keep_after,
     resizes_loops: options.resize_loops,
   }
 
-  if options.mend {
-    mended = mends.mend(request.pattern, request.tapped)
-    request.tapped = mended.tapped
-    request.changes = mended.changes
-  }
-
   outcome = refits.refit(map, request)
+  text = reports.describe(map, request, changes, outcome)
   map = outcome.map
-  outcome.report
+  text
 }
 
 fn fit(file: cli.File, tap_file: cli.FileOrDash, options: FitOptions) {
@@ -214,7 +234,7 @@ fn fit(file: cli.File, tap_file: cli.FileOrDash, options: FitOptions) {
   }
 
   claim before io.write_stdout(text) {
-    last refits.refit returned outcome and text.starts_with(outcome.report)
+    last reports.describe returned described and text.starts_with(described)
   }
 
   claim if succeeds {
@@ -222,7 +242,7 @@ fn fit(file: cli.File, tap_file: cli.FileOrDash, options: FitOptions) {
   }
 
   // It's done with the options that were given.
-  claim before refit(_, _, given) { given == options }
+  claim before apply_taps(_, _, given) { given == options }
 
   // A tie is passed on, so that a mark is asked for.
   claim if refits.refit failed starts.Problem(:tie(_)) { fails starts.Problem(:tie(_)) }
@@ -233,10 +253,10 @@ fn fit(file: cli.File, tap_file: cli.FileOrDash, options: FitOptions) {
   if options.dry_run {
     var map = load(file)
     io.write_stdout(
-      refit(edit map, tap_text, options) + "\nThis was a dry run, so nothing was saved.\n"
+      apply_taps(edit map, tap_text, options) + "\nThis was a dry run, so nothing was saved.\n"
     )
   } else {
-    text = change(file, (edit map) => refit(edit map, tap_text, options))
+    text = change(file, (edit map) => apply_taps(edit map, tap_text, options))
     io.write_stdout(text) catch e {
       fail Failure.bad_file("the map was saved, but the report was lost: {e.unquoted()}")
     }

@@ -2,6 +2,8 @@ import random
 import ./fixtures { grid, pattern, plain_strays, section, taps_at }
 import ./grids { Beat }
 import ./patterns
+import ./reports
+import ./times
 
 fn on(number: u8) -> Beat { Beat { section: 0, number } }
 
@@ -13,6 +15,15 @@ fn wrong_map() -> BeatMap {
 fn request() -> Request {
   tapped = taps_at([900, 1100, 1300, 1500, 1800, 2000, 2200, 2400, 2700, 2900, 3100, 3300, 3600])
   Request { pattern: pattern("2+2+2+3"), tapped, tolerance: 0 }
+}
+
+// A new map, and the report of how it was made.
+data Reported { map: BeatMap, report: Text }
+
+fn reported(map: BeatMap, asked: Request) -> Reported {
+  outcome = refit(map, asked)
+  report = reports.describe(map, asked, [], outcome)
+  Reported { map: outcome.map, report }
 }
 
 test "the report has each move, and each loop that isn't whole bars" {
@@ -27,7 +38,7 @@ test "the report has each move, and each loop that isn't whole bars" {
   map.add("drum", :fixed_loop(1000, 2000))
   map.add("stutter", :fixed_loop(10, 20))
   map.add("mended", :fixed_loop(900, 1800))
-  expect refit(map, request()).report == """
+  expect reported(map, request()).report == """
     2+2+2+3 fits 13 taps. The first is beat 2.1, and the grid has 4 anchors.
 
     kind  name        was      now      moved
@@ -51,7 +62,7 @@ test "a resized loop's line takes the place of its warning, and a fixed loop kee
   map.add("survivor", :tied_loop(on(7), on(11)))
   map.add("blip", :tied_loop(on(12), on(13)))
   map.add("outro", :tied_loop(on(22), on(24)))
-  expect refit(map, Request { ..request(), resizes_loops: true }).report == """
+  expect reported(map, Request { ..request(), resizes_loops: true }).report == """
     2+2+2+3 fits 13 taps. The first is beat 2.1, and the grid has 4 anchors.
 
     kind  name      was      now      moved
@@ -76,7 +87,7 @@ test "a move is only outside the taps on a side whose beats were guessed" {
   map.add("outro", :tied_cue(on(20)))
   keeps_before = each(false, true)
   keeps_after = each(false, true)
-  rows = refit(map, Request { ..request(), keeps_before, keeps_after }).report
+  rows = reported(map, Request { ..request(), keeps_before, keeps_after }).report
     .lines()
     .filter(line => line.ends_with("outside the taps"))
     .map(line => "{line}")
@@ -93,12 +104,12 @@ test "a dance is erased if it is tapped over or left over, even with both keep o
     section("1+1+1", [(0, 3500), (1, 3650)]),
   ]))
   asked = Request { ..request(), keeps_before: true, keeps_after: true }
-  expect lines_about(refit(map, asked), "erased")
+  expect lines_about(reported(map, asked), "erased")
     == ["Erased the 3+2 dance (0:00.900-0:01.200).", "Erased the 1+1+1 dance (0:03.500-0:03.650)."]
 
   // Without the beat on 600, the one on 500 is full if the taps begin on 700.
   early = Request { ..asked, tapped: taps_at([700, 800], [1]) }
-  expect lines_about(refit(map, early), "erased")
+  expect lines_about(reported(map, early), "erased")
     == ["Erased the 2+2+2+2 dance (0:00.600-0:00.600)."]
 }
 
@@ -133,7 +144,7 @@ test "taps anywhere in the longest track are fitted, however close or far apart"
     resizes_loops: each(false, true),
   }
 
-  now = refit(map, asked).map
+  now = reported(map, asked).map
   expect samples.all(sample => now.grid.beat_on(sample) is not none)
 }
 
@@ -142,8 +153,8 @@ test "a second fit to the same taps changes nothing" (start: u8, beats: u8) {
   map.add("cue", :tied_cue(on(start % 25)))
   map.add("loop", :tied_loop(on(start % 12), on(start % 12 + 1 + beats % 12)))
   asked = Request { ..request(), resizes_loops: each(false, true) }
-  once = refit(map, asked).map
-  expect refit(once, asked).map == once
+  once = reported(map, asked).map
+  expect reported(once, asked).map == once
 }
 
 type Tempo = Int where 60 <= it <= 400  // the samples in a pulse
@@ -174,7 +185,7 @@ test "a medley that's fitted a dance at a time, in any order, has just its taps"
   }
 
   var map = BeatMap(1000, 60_000, grid([section("1+1+1+1", [(0, 0), (240, 60_000)])]))
-  for (_, asked) in fits.sorted_by(((turn, _)) => turn) { map = refit(map, asked).map }
+  for (_, asked) in fits.sorted_by(((turn, _)) => turn) { map = reported(map, asked).map }
   expect steps_in(plain_beats(map), first, played[played.size - 1].0) == played
 }
 
@@ -291,7 +302,7 @@ fn expect_agreement(requests: [Request], first_steps: [Int]) {
   }
 
   for index, asked in requests {
-    outcome = refit(map, asked)
+    outcome = reported(map, asked)
     expect_beats(plain_beats(map), plain_beats(outcome.map), asked, first_steps[index])
     expect_tempos(plain_beats(outcome.map), asked, first_steps[index])
     expect_strays(outcome, asked, first_steps[index])
@@ -299,7 +310,7 @@ fn expect_agreement(requests: [Request], first_steps: [Int]) {
     expect_places(map, outcome)
     expect_rows(map, outcome, asked)
 
-    resized = refit(map, Request { ..asked, resizes_loops: true })
+    resized = reported(map, Request { ..asked, resizes_loops: true })
     expect_resizes(map, outcome, resized)
     expect_rows(map, resized, asked)
     map = outcome.map
@@ -404,7 +415,7 @@ fn expect_tempos(now: [PlainBeat], asked: Request, first_step: Int) {
 }
 
 // The report lists the model's strays in order, and no others.
-fn expect_strays(outcome: Outcome, asked: Request, first_step: Int) {
+fn expect_strays(outcome: Reported, asked: Request, first_step: Int) {
   taps = asked.tapped.map(tap => tap.sample)
   gaps = List.filled_by(taps.size - 1, at => taps[at + 1] - taps[at])
   var lines = List<Text>()
@@ -421,7 +432,7 @@ fn expect_strays(outcome: Outcome, asked: Request, first_step: Int) {
 }
 
 // The report lists the old dances that keep no beat in order, and no others.
-fn expect_erasures(was: [PlainBeat], outcome: Outcome, asked: Request) {
+fn expect_erasures(was: [PlainBeat], outcome: Reported, asked: Request) {
   now = Set.of(plain_beats(outcome.map).map(beat => (beat.sample, "{beat.pattern}")))
   var lines = List<Text>()
   for dance in was.chunks_by(beat => beat.section) {
@@ -449,11 +460,15 @@ fn nearest_sample(beats: [PlainBeat], sample: Int) -> Int {
   (beats.min_by(beat => (beat.sample - sample).abs()) else panic("a grid has beats")).sample
 }
 
-fn expect_places(map: BeatMap, outcome: Outcome) {
+fn place_in(map: BeatMap, name: Name) -> Place {
+  map.places.get(name) else panic("a name was lost")
+}
+
+fn expect_places(map: BeatMap, outcome: Reported) {
   beats = plain_beats(outcome.map)
   for name, was in map.places {
     from = was.samples(map.grid)
-    to = place_of(outcome.map, name).samples(outcome.map.grid)
+    to = place_in(outcome.map, name).samples(outcome.map.grid)
     nearest = from.map(sample => nearest_sample(beats, sample))
     if was.is_fixed() {
       expect to == from
@@ -490,17 +505,17 @@ fn plain_new_end(beats: [PlainBeat], start: Int, end: Int, old_end: Int) -> Int?
 }
 
 // Compares a fit that resizes loops with the same fit that doesn't.
-fn expect_resizes(map: BeatMap, plain: Outcome, resized: Outcome) {
+fn expect_resizes(map: BeatMap, plain: Reported, resized: Reported) {
   expect resized.map.grid == plain.map.grid and resized.map.places.keys() == map.places.keys()
 
   beats = plain_beats(plain.map)
   var lines = List<Text>()
   for name, place in plain.map.places {
     to = place.samples(plain.map.grid)
-    now = place_of(resized.map, name)
+    now = place_in(resized.map, name)
     if place is :tied_loop(_, _)
         and not is_plainly_whole(beats, to[0], to[1])
-        and plain_new_end(beats, to[0], to[1], place_of(map, name).samples(map.grid)[1])
+        and plain_new_end(beats, to[0], to[1], place_in(map, name).samples(map.grid)[1])
           is some(end) {
       expect now is :tied_loop(_, _) and now.samples(resized.map.grid) == [to[0], Sample(end)]
       played = beats.filter(beat => to[0] <= beat.sample < end)
@@ -516,17 +531,17 @@ fn expect_resizes(map: BeatMap, plain: Outcome, resized: Outcome) {
   expect lines_about(resized, "loop \"") == lines
 }
 
-fn lines_about(outcome: Outcome, words: Str) -> List<Text> {
+fn lines_about(outcome: Reported, words: Str) -> List<Text> {
   outcome.report.lines().filter(line => line.lower_ascii().contains(words)).map(line => "{line}")
 }
 
 // Whatever moves has a row, which is flagged if either end is now on a beat that was guessed.
-fn expect_rows(map: BeatMap, outcome: Outcome, asked: Request) {
+fn expect_rows(map: BeatMap, outcome: Reported, asked: Request) {
   low = if asked.keeps_before { 0 } else { asked.tapped[0].sample }
   high = if asked.keeps_after { map.length } else { asked.tapped[asked.tapped.size - 1].sample }
   lines = outcome.report.lines()
   for name, was in map.places {
-    to = place_of(outcome.map, name).samples(outcome.map.grid)
+    to = place_in(outcome.map, name).samples(outcome.map.grid)
     if lines.first_where(line => line.contains("  {name}  ")) is some(row) {
       expect row.ends_with("outside the taps") == (to[0] < low or to[to.size - 1] > high)
     } else {
