@@ -2,12 +2,12 @@
 part proofs/refits
 
 import ./beat_maps { BeatMap, Name }
-import ./fitting
+import ./fitting { Fit }
 import ./grids { Grid }
 import ./medleys
 import ./patterns { Pattern }
 import ./places { Place, is_best_resize, is_carried, is_resized }
-import ./sections { Played, Sample, Section }
+import ./sections { Played, Sample, Section, between, earlier_than, later_than }
 import ./starts
 import ./taps { Taps }
 
@@ -29,17 +29,57 @@ pub data Outcome {
   erased: List<Section>,  // the old sections that are lost
 }
 
-// A grid's beats before the first tap, from there to the last tap, and after that.
-spec fn before_taps(grid: Grid, tapped: Taps) -> [Played] {
-  sections.earlier_than(grid.played(), tapped[0].sample)
-}
-
+// A grid's beats from the first tap to the last.
 pub spec fn on_taps(grid: Grid, tapped: Taps) -> [Played] {
-  sections.between(grid.played(), tapped[0].sample, tapped[tapped.size - 1].sample)
+  between(grid.played(), tapped[0].sample, tapped[tapped.size - 1].sample)
 }
 
-spec fn after_taps(grid: Grid, tapped: Taps) -> [Played] {
-  sections.later_than(grid.played(), tapped[tapped.size - 1].sample)
+// Whether the beats before the fitted ones are the old beats, or else all in the fitted pattern.
+spec fn is_as_asked_before(was: Grid, now: Grid, fitted: [Played], keeps_old: Bool) -> Bool {
+  fitted.size >= 2 and {
+    first = fitted[0]
+    if keeps_old {
+      medleys.are_kept_before(was, now, first.sample, fitted[1].sample - first.sample)
+    } else {
+      every beat in earlier_than(now.played(), first.sample) { beat.pattern == first.pattern }
+    }
+  }
+}
+
+spec fn is_as_asked_after(was: Grid, now: Grid, fitted: [Played], keeps_old: Bool) -> Bool {
+  fitted.size >= 2 and {
+    last = fitted[fitted.size - 1]
+    if keeps_old {
+      medleys.are_kept_after(was, now, last.sample, last.sample - fitted[fitted.size - 2].sample)
+    } else {
+      every beat in later_than(now.played(), last.sample) { beat.pattern == last.pattern }
+    }
+  }
+}
+
+// Whether no cue or loop is lost or made up, and each that's tied has gone to the nearest beat.
+// From there, a broken loop may have been resized.
+spec fn has_places_of(now: BeatMap, was: BeatMap, may_resize: Bool) -> Bool {
+  now.rate == was.rate
+    and now.length == was.length
+    and (every name, _ in now.places { was.places.has(name) })
+    and every name, before in was.places {
+      now.places.get(name) is some(place)
+        and was.with_grid(now.grid).places.get(name) is some(carried)
+        and is_carried(before, was.grid, carried, now.grid)
+        and (place == carried or (may_resize and is_resized(carried, place, now.grid)))
+    }
+}
+
+// Whether each loop that can be resized has been, to end as near as it can to where it did.
+spec fn has_best_resizes(now: BeatMap, was: BeatMap) -> Bool {
+  every name, before in was.places {
+    if before is :tied_loop(_, old_end) {
+      now.places.get(name) is some(place)
+        and was.with_grid(now.grid).places.get(name) is some(carried)
+        and is_best_resize(carried, place, now.grid, was.grid.position(old_end))
+    }
+  }
 }
 
 // Whether a grid has none of an old dance's beats, and that dance's pattern is worth telling of.
@@ -94,16 +134,9 @@ pub fn refit(map: BeatMap, request: Request) -> Outcome {
 
   // Each tap gets one beat, on the step that the marks or the clear winner call for.
   claim if succeeds {
-    any start in 0..pattern.pulses.size {
-      starts.is_accepted(pattern, tapped, start, request.allows_strays)
-        and fitting.follows_taps(
-          on_taps(result.map.grid, tapped),
-          pattern,
-          tapped,
-          start,
-          request.tolerance,
-        )
-    }
+    beats = on_taps(result.map.grid, tapped)
+    starts.is_accepted(pattern, tapped, result.start, request.allows_strays)
+      and fitting.follows_taps(beats, pattern, tapped, result.start, request.tolerance)
   }
 
   // A marked tap's beat begins a bar.
@@ -117,60 +150,13 @@ pub fn refit(map: BeatMap, request: Request) -> Outcome {
   // On each side of the taps, the old beats are kept if that's asked for, and replaced if it isn't.
   claim if succeeds {
     beats = on_taps(result.map.grid, tapped)
-    if request.keeps_before {
-      beats.size >= 2
-        and medleys.are_kept_before(
-          map.grid,
-          result.map.grid,
-          beats[0].sample,
-          beats[1].sample - beats[0].sample,
-        )
-    } else {
-      every beat in before_taps(result.map.grid, tapped) { beat.pattern == pattern }
-    }
+    is_as_asked_before(map.grid, result.map.grid, beats, request.keeps_before)
+      and is_as_asked_after(map.grid, result.map.grid, beats, request.keeps_after)
   }
 
-  claim if succeeds {
-    beats = on_taps(result.map.grid, tapped)
-    end = beats.size - 1
-    if request.keeps_after {
-      beats.size >= 2
-        and medleys.are_kept_after(
-          map.grid,
-          result.map.grid,
-          beats[end].sample,
-          beats[end].sample - beats[end - 1].sample,
-        )
-    } else {
-      every beat in after_taps(result.map.grid, tapped) { beat.pattern == pattern }
-    }
-  }
-
-  // No cue or loop is lost or made up, and each that's tied goes to the nearest beat. From there, a
-  // broken loop may be resized, if that's asked for.
-  claim if succeeds {
-    result.map.rate == map.rate
-      and result.map.length == map.length
-      and (every name, _ in result.map.places { map.places.has(name) })
-      and every name, was in map.places {
-        result.map.places.get(name) is some(now)
-          and map.with_grid(result.map.grid).places.get(name) is some(carried)
-          and is_carried(was, map.grid, carried, result.map.grid)
-          and (now == carried
-            or (request.resizes_loops and is_resized(carried, now, result.map.grid)))
-      }
-  }
-
-  // If it's asked for, each loop that can be resized is, to end as near as it can to where it did.
-  claim if succeeds and request.resizes_loops {
-    every name, was in map.places {
-      if was is :tied_loop(_, old_end) {
-        result.map.places.get(name) is some(now)
-          and map.with_grid(result.map.grid).places.get(name) is some(carried)
-          and is_best_resize(carried, now, result.map.grid, map.grid.position(old_end))
-      }
-    }
-  }
+  // The cues and loops are carried to the new grid, and loops are resized if that's asked for.
+  claim if succeeds { has_places_of(result.map, map, request.resizes_loops) }
+  claim if succeeds and request.resizes_loops { has_best_resizes(result.map, map) }
 
   // What's fixed to samples never moves.
   claim if succeeds {
@@ -183,36 +169,37 @@ pub fn refit(map: BeatMap, request: Request) -> Outcome {
   claim if succeeds { result.is_complete(map, request) }
 
   fitted = fitting.fit(request.pattern, request.tapped, request.tolerance, request.allows_strays)
-  spec core = fitted.section
-  opened = if request.keeps_before { fitted } else { fitted.extended_backward() }
-  spec added = opened.section.played().size - core.played().size
-  closed = if request.keeps_after { opened } else { opened.extended_forward(map.length) }
-  grid = medleys.splice(map.grid, closed.section, request.keeps_before, request.keeps_after)
-  proof taps_are_spliced(grid, closed.section, core, added)
-  proof sections.played_rise(core)
-  proof sections.played_rise(closed.section)
-  prove on_taps(grid, tapped) == core.played()
-  prove closed.section.pattern == pattern by {
-    prove closed.section.played()[added] == core.played()[0]
-  }
-
-  proof nothing_old_is_left(grid, closed.section, tapped[0].sample, tapped[tapped.size - 1].sample)
+  grid = new_grid(map, fitted, request.keeps_before, request.keeps_after)
+  proof sections.played_rise(fitted.section)
   var now = map.with_grid(grid)
   broken = broken_loops(now)
   if request.resizes_loops { now.resize_loops(map) }
   proof changes_were_broken(map.with_grid(grid), now, broken)
-  prove now.grid == grid
-  prove every name, was in map.places {
-    if request.resizes_loops and was is :tied_loop(_, old_end) {
-      now.places.get(name) is some(place)
-        and map.with_grid(grid).places.get(name) is some(carried)
-        and is_best_resize(carried, place, grid, map.grid.position(old_end))
-    }
+  erased = erased_dances(map.grid, grid, request.pattern)
+  Outcome { map: now, start: fitted.section.first().beat, broken, erased }
+}
+
+// The fitted beats, and on each side of them either the old beats or more at the tempo of that end.
+fn new_grid(map: BeatMap, fitted: Fit, keeps_before: Bool, keeps_after: Bool) -> Grid {
+  spec core = fitted.section
+  proved require core.played().size >= 2
+  claim between(result.played(), core.first().sample, core.last().sample) == core.played()
+  claim is_as_asked_before(map.grid, result, core.played(), keeps_before)
+  claim is_as_asked_after(map.grid, result, core.played(), keeps_after)
+
+  opened = if keeps_before { fitted } else { fitted.extended_backward() }
+  closed = if keeps_after { opened } else { opened.extended_forward(map.length) }
+  grid = medleys.splice(map.grid, closed.section, keeps_before, keeps_after)
+  spec added = opened.section.played().size - core.played().size
+  proof taps_are_spliced(grid, closed.section, core, added)
+  proof sections.played_rise(core)
+  proof sections.played_rise(closed.section)
+  prove closed.section.pattern == core.pattern by {
+    prove closed.section.played()[added] == core.played()[0]
   }
 
-  start = fitted.section.first().beat
-  prove start < pattern.pulses.size and on_taps(grid, tapped).first()?.step == start
-  Outcome { map: now, start, broken, erased: erased_dances(map.grid, grid, request.pattern) }
+  proof nothing_old_is_left(grid, closed.section, core.first().sample, core.last().sample)
+  grid
 }
 
 // Asking for resizes changes no beat, no cue and no loop of whole bars. A loop that it does change
