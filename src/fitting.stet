@@ -2,6 +2,7 @@
 import ./patterns { Pattern }
 import ./sections { Anchor, Played, Sample, Section }
 import ./starts
+import ./strays
 import ./taps { Taps }
 import ./tempos { Tempo }
 
@@ -54,10 +55,10 @@ spec fn is_tempo_of(
   to: Int,
 ) -> Bool {
   0 <= from < to < tapped.size and {
-    sound = range_list(from, to).filter(index => not starts.is_stray(pattern, tapped, start, index))
+    sound = range_list(from, to).filter(index => not strays.is_stray(pattern, tapped, start, index))
     counted = if sound.is_empty() { range_list(from, to) } else { sound }
-    tempo.samples == counted.sum(index => starts.samples_in(tapped, index))
-      and tempo.pulses == counted.sum(index => starts.pulses_in(pattern, start + index))
+    tempo.samples == counted.sum(index => strays.samples_in(tapped, index))
+      and tempo.pulses == counted.sum(index => strays.pulses_in(pattern, start + index))
   }
 }
 
@@ -78,7 +79,7 @@ pub fn fit(pattern: Pattern, tapped: Taps, tolerance: Sample, allows_strays: Boo
   // No beat is a stray, unless that's allowed.
   claim if succeeds and not allows_strays {
     every index in 0..tapped.size - 1 {
-      not starts.is_stray(pattern, tapped, result.section.first().beat, index)
+      not strays.is_stray(pattern, tapped, result.section.first().beat, index)
     }
   }
 
@@ -128,7 +129,7 @@ fn edge_tempo(pattern: Pattern, tapped: Taps, start: Size, from: Size, to: Size)
   claim is_tempo_of(result, pattern, tapped, start, from, to)
 
   beats = List.filled_by(to - from, at => from + at)
-  sound = beats.filter(index => not starts.is_stray(pattern, tapped, start, index))
+  sound = beats.filter(index => not strays.is_stray(pattern, tapped, start, index))
   counted = if sound.is_empty() { beats } else { sound }
   Tempo {
     pulses: counted.sum(index => pattern.length_of(start + index)),

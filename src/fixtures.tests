@@ -50,6 +50,9 @@ pub fn Band.tapped(self) -> List<Int> {
   samples
 }
 
+pub type BeatLength = Int where 1 <= it <= 7
+pub type Lengths = List<BeatLength> where 1 <= it.size <= 4
+
 // A slow model of each tapped beat's pulse. Every beat's length has to divide 420, so that a pulse
 // is a whole number of 420ths of a sample.
 pub fn plain_pulses(lengths: [Int], gaps: [Int], start: Int) -> List<Int> {
@@ -67,6 +70,11 @@ pub fn plain_strays(lengths: [Int], gaps: [Int], start: Int) -> List<Bool> {
       or 4 * pulses[at] < 3 * median
       or 2 * excess > lengths.sorted()[0] * median
   })
+}
+
+// The first tap that ends a stray.
+pub fn plain_stray(lengths: [Int], gaps: [Int], start: Int) -> Int? {
+  1 + try plain_strays(lengths, gaps, start).find(true)
 }
 
 // Whether that start counts as having a stray.

@@ -3,6 +3,7 @@ import ./patterns { Pattern }
 import ./readings { Move, Readings }
 import ./sections { Sample }
 import ./starts
+import ./strays
 import ./stretches { Ruler }
 import ./taps { Tap, Taps }
 import ./times { Rate }
@@ -55,13 +56,13 @@ pub fn mend(pattern: Pattern, tapped: Taps) -> Mended {
 
   // Taps are left alone if there are too few, or if any start leaves them no stray.
   spec is_left_alone = tapped.size < 3 * pattern.pulses.size
-    or any start in 0..pattern.pulses.size { starts.is_playable(pattern, tapped, start, false) }
+    or any start in 0..pattern.pulses.size { strays.is_playable(pattern, tapped, start, false) }
   claim if is_left_alone {
     succeeds and result.tapped == tapped and result.changes.is_empty()
   }
 
   allowed = tapped.size / (bars_per_mend * pattern.pulses.size)
-  if allowed == 0 or not starts.always_strays(pattern, tapped) { return Mended { tapped } }
+  if allowed == 0 or not strays.always_strays(pattern, tapped) { return Mended { tapped } }
 
   best = readings.best(Ruler(pattern, tapped))
   if best.mends > allowed { fail Problem.too_many(best.mends, allowed) }

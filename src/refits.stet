@@ -9,6 +9,7 @@ import ./patterns { Pattern }
 import ./places { Place, is_best_resize, is_carried, is_resized }
 import ./sections { Played, Sample, Section, between, earlier_than, later_than }
 import ./starts
+import ./strays
 import ./taps { Taps }
 
 pub data Request {
@@ -96,7 +97,7 @@ pub spec fn Outcome.is_complete(self, was: BeatMap, request: Request) -> Bool {
   @start < request.pattern.pulses.size
     and on_taps(grid, request.tapped).first()?.step == @start
     and (request.allows_strays or every index in 0..request.tapped.size - 1 {
-      not starts.is_stray(request.pattern, request.tapped, @start, index)
+      not strays.is_stray(request.pattern, request.tapped, @start, index)
     })
     and (every section in was.grid.sections {
       if is_loss(section, grid, request.pattern) { @erased.has(section) }

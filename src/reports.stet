@@ -6,7 +6,7 @@ import ./mends { Change }
 import ./places { Place }
 import ./refits { Outcome, Request }
 import ./sections { Sample, Section }
-import ./starts
+import ./strays
 import ./taps { Taps }
 import ./times { Rate }
 
@@ -43,7 +43,7 @@ pub fn describe(was: BeatMap, request: Request, changes: [Change], outcome: Outc
   claim any start in 0..pattern.pulses.size {
     refits.on_taps(outcome.map.grid, tapped).first()?.step == start
       and every index in 0..tapped.size - 1 {
-        if starts.is_stray(pattern, tapped, start, index) {
+        if strays.is_stray(pattern, tapped, start, index) {
           result.contains(stray_line(tapped, index, was.rate))
         }
       }
@@ -69,7 +69,7 @@ fn notices(request: Request, changes: [Change], outcome: Outcome, rate: Rate) ->
   claim every change in changes { result.contains(change.report_line(rate)) }
   claim every index in 0..request.tapped.size - 1 {
     if request.allows_strays
-        and starts.is_stray(request.pattern, request.tapped, outcome.start, index) {
+        and strays.is_stray(request.pattern, request.tapped, outcome.start, index) {
       result.contains(stray_line(request.tapped, index, rate))
     }
   }
@@ -82,7 +82,7 @@ fn notices(request: Request, changes: [Change], outcome: Outcome, rate: Rate) ->
 
 fn stray_lines(request: Request, start: Size, rate: Rate) -> List<Text> {
   claim every index in 0..request.tapped.size - 1 {
-    if request.allows_strays and starts.is_stray(request.pattern, request.tapped, start, index) {
+    if request.allows_strays and strays.is_stray(request.pattern, request.tapped, start, index) {
       result.has(stray_line(request.tapped, index, rate))
     }
   }
@@ -93,7 +93,7 @@ fn stray_lines(request: Request, start: Size, rate: Rate) -> List<Text> {
   tapped = request.tapped
   var lines = List<Text>()
   for index in 0..tapped.size - 1 {
-    if starts.is_stray(request.pattern, tapped, start, index) {
+    if strays.is_stray(request.pattern, tapped, start, index) {
       lines.push(stray_line(tapped, index, rate))
     }
   }

@@ -2,8 +2,9 @@
 //
 // From the right start, a pulse lasts about as long in each beat as in the one before, however the
 // tempo drifts. From a wrong one, it seems to stretch and shrink in every bar.
-import ./patterns { Pattern, Pulses }
-import ./taps { Taps }
+import ./patterns { Pattern }
+import ./strays { is_playable }
+import ./taps { Taps, gap_after }
 
 pub type Problem =
   | tie(lines: List<Size>)  // a bar could begin on any of these lines
@@ -30,11 +31,6 @@ fn advice(lines: [Size]) -> Text {
   choices = lines.map(line => "{line}").join(" or ")
   "Mark a first beat, perhaps on line {choices}, with a * after its time or with --first-beat LINE"
 }
-
-// The time from one tap to the next.
-type Gap = Int where 1 <= it < 1 << 48
-
-fn gap_after(tapped: Taps, index: Size) -> Gap { tapped[index + 1].sample - tapped[index].sample }
 
 // The change from a pulse to one that's a third longer. Where strays are allowed, no change counts
 // for more, since the length of a pause says nothing about which step it's on.
@@ -88,149 +84,14 @@ fn contenders(pattern: Pattern, tapped: Taps, allows_strays: Bool) -> List<Size>
   found
 }
 
-// One beat, as it was tapped. Pulses are compared in integers, so that the limits are exact.
-data TappedBeat { gap: Gap, pulses: Pulses }
-
-// Whether its pulse is over a third longer than the other's.
-fn TappedBeat.is_far_slower(self, other: TappedBeat) -> Bool {
-  3 * @gap * other.pulses > 4 * other.gap * @pulses
-}
-
-// Whether it's too long by over half of the `shortest` beat, with both taken at the other's pulse.
-fn TappedBeat.overruns(self, other: TappedBeat, shortest: Pulses) -> Bool {
-  2 * @gap * other.pulses > other.gap * (2 * @pulses + shortest)
-}
-
-// The samples from one tap to the next, and the pulses that the pattern gives that beat.
-pub spec fn samples_in(tapped: Taps, index: Int) -> Int {
-  if 0 <= index < tapped.size - 1 { tapped[index + 1].sample - tapped[index].sample } else { 0 }
-}
-
-pub spec fn pulses_in(pattern: Pattern, beat: Int) -> Int {
-  if beat >= 0 { pattern.pulses[beat % pattern.pulses.size] } else { 0 }
-}
-
-// Whether no beat's pulse is over a third longer than any other's.
-spec fn is_even(pattern: Pattern, tapped: Taps, start: Size) -> Bool {
-  every one in 0..tapped.size - 1 {
-    every other in 0..tapped.size - 1 {
-      3 * samples_in(tapped, one) * pulses_in(pattern, start + other)
-        <= 4 * samples_in(tapped, other) * pulses_in(pattern, start + one)
-    }
-  }
-}
-
-// Whether they're even, and at no beat's pulse is another too long by over half of any in the bar.
-spec fn is_steady(pattern: Pattern, tapped: Taps, start: Size) -> Bool {
-  is_even(pattern, tapped, start) and every one in 0..tapped.size - 1 {
-    every other in 0..tapped.size - 1 {
-      every length in pattern.pulses {
-        2 * samples_in(tapped, one) * pulses_in(pattern, start + other)
-          <= samples_in(tapped, other) * (2 * pulses_in(pattern, start + one) + length)
-      }
-    }
-  }
-}
-
-// In a pattern of just 2s and 3s, it's enough that they're even.
-pub proof fn twos_and_threes_are_steady(pattern: Pattern, tapped: Taps, start: Size) {
-  require every length in pattern.pulses { 2 <= length <= 3 }
-  claim is_steady(pattern, tapped, start) == is_even(pattern, tapped, start)
-}
-
-fn tapped_beat(pattern: Pattern, tapped: Taps, start: Size, index: Size) -> TappedBeat {
-  TappedBeat { gap: gap_after(tapped, index), pulses: pattern.length_of(start + index) }
-}
-
-// Whether the beat from this tap to the next is over a third longer, or a quarter shorter, than the
-// pulse around it calls for, or too long by over half the pattern's shortest beat. That pulse is a
-// median of seven beats, so it follows even a sudden change of tempo.
-pub fn is_stray(pattern: Pattern, tapped: Taps, start: Size, index: Size) -> Bool {
-  require index < tapped.size - 1
-  claim if is_steady(pattern, tapped, start) { not result }
-
-  beat = tapped_beat(pattern, tapped, start, index)
-  shortest = pattern.shortest_beat()
-  width = min(7, tapped.size - 1)
-  from = (index - width / 2).clamp(0, tapped.size - 1 - width)
-  var quicker = 0, slower = 0
-  for at in from..from + width {
-    other = tapped_beat(pattern, tapped, start, at)
-    if beat.is_far_slower(other) or beat.overruns(other, shortest) { quicker += 1 }
-    if other.is_far_slower(beat) { slower += 1 }
-  }
-
-  median_rank = width / 2  // counting from the quickest
-  quicker > median_rank or slower >= width - median_rank
-}
-
-// The first tap that ends a stray beat.
-fn first_stray(pattern: Pattern, tapped: Taps, start: Size) -> Size? {
-  claim if is_steady(pattern, tapped, start) { result is none }
-  claim if result is none {
-    every index in 0..tapped.size - 1 { not is_stray(pattern, tapped, start, index) }
-  }
-
-  for index in 0..tapped.size - 1 {
-    if is_stray(pattern, tapped, start, index) { return index + 1 }
-  }
-
-  none
-}
-
-// Among this many taps or fewer, one slip can sway the median, and so make no stray.
-const few_taps = 8
-
-// If there are only a few taps, the first by which one pulse is over a third longer than another.
-fn first_uneven(pattern: Pattern, tapped: Taps, start: Size) -> Size? {
-  claim (result is none) == (tapped.size > 8 or is_even(pattern, tapped, start))
-
-  if tapped.size > few_taps { return none }
-  for index in 0..tapped.size - 1 {
-    beat = tapped_beat(pattern, tapped, start, index)
-    for at in 0..index {
-      earlier = tapped_beat(pattern, tapped, start, at)
-      if beat.is_far_slower(earlier) or earlier.is_far_slower(beat) { return index + 1 }
-    }
-  }
-
-  none
-}
-
-// A few uneven taps count as having a stray, even if none of their beats is one.
-fn has_stray(pattern: Pattern, tapped: Taps, start: Size) -> Bool {
-  // Steady taps are never blamed.
-  claim if is_steady(pattern, tapped, start) { not result }
-
-  first_stray(pattern, tapped, start) is not none
-    or first_uneven(pattern, tapped, start) is not none
-}
-
-// Whether every start leaves a stray, whatever the marks say.
-pub fn always_strays(pattern: Pattern, tapped: Taps) -> Bool {
-  claim result
-    == every start in 0..pattern.pulses.size { not is_playable(pattern, tapped, start, false) }
-
-  for start in 0..pattern.pulses.size {
-    if not has_stray(pattern, tapped, start) { return false }
-  }
-
-  true
-}
-
-// Whether the taps have no stray when they're read from this start, or else strays are allowed.
-pub spec fn is_playable(pattern: Pattern, tapped: Taps, start: Size, allows_strays: Bool) -> Bool {
-  allows_strays or not has_stray(pattern, tapped, start)
-}
-
 // A missed tap puts all the later ones on the wrong steps. So the one to blame is where the start
 // that holds out longest goes wrong, even if another start suits more of the taps.
 fn stray_tap(pattern: Pattern, tapped: Taps) -> Problem {
   claim result is :stray_tap(_)
 
   steps = List.filled_by(pattern.pulses.size, step => Size(step))
-  index = steps.filter_map(start => first_stray(pattern, tapped, start)).max()
-    else steps.filter_map(start => first_uneven(pattern, tapped, start)).max()
+  index = steps.filter_map(start => strays.first_stray(pattern, tapped, start)).max()
+    else steps.filter_map(start => strays.first_uneven(pattern, tapped, start)).max()
     else panic("some start has a stray")
   :stray_tap(tapped[index].line)
 }
@@ -269,7 +130,7 @@ fn start_from_taps(pattern: Pattern, tapped: Taps, allows_strays: Bool) -> Size 
       and is_contender(pattern, tapped, found[1], allows_strays)
   }
 
-  if not allows_strays and found.all(start => has_stray(pattern, tapped, start)) {
+  if not allows_strays and found.all(start => strays.has_stray(pattern, tapped, start)) {
     fail stray_tap(pattern, tapped)
   }
 
@@ -329,11 +190,11 @@ fn start_from_mark(pattern: Pattern, tapped: Taps, mark: Size, allows_strays: Bo
     }
   }
 
-  if allows_strays or not has_stray(pattern, tapped, start) { return start }
+  if allows_strays or not strays.has_stray(pattern, tapped, start) { return start }
   score = roughness(pattern, tapped, start, false)
   for other in 0..steps {
     if is_clearly_worse(score, roughness(pattern, tapped, other, false))
-        and not has_stray(pattern, tapped, other) {
+        and not strays.has_stray(pattern, tapped, other) {
       fail Problem.wrong_mark(tapped[mark].line)
     }
   }
@@ -390,11 +251,13 @@ pub fn choose(pattern: Pattern, tapped: Taps, allows_strays: Bool = false) -> Si
 
   // No beat is a stray, unless that's allowed.
   claim if succeeds and not allows_strays {
-    every index in 0..tapped.size - 1 { not is_stray(pattern, tapped, result, index) }
+    every index in 0..tapped.size - 1 { not strays.is_stray(pattern, tapped, result, index) }
   }
 
   // With eight taps or fewer, no pulse is over a third longer than another, unless that's allowed.
-  claim if succeeds and tapped.size <= 8 and not allows_strays { is_even(pattern, tapped, result) }
+  claim if succeeds and tapped.size <= 8 and not allows_strays {
+    strays.is_even(pattern, tapped, result)
+  }
 
   // A start that's marked, or that wins clearly, is accepted unless it has a stray. No other is.
   claim if succeeds { is_accepted(pattern, tapped, result, allows_strays) }

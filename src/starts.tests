@@ -1,5 +1,5 @@
-import random
-import ./fixtures { Band, pattern, plain_pulses, plain_strays, plainly_strays, taps_at }
+import ./fixtures { Band, Lengths, pattern, plain_pulses, plain_stray, taps_at }
+import ./strays
 import ./taps { Tap }
 
 fn start_of(pulses: Str, samples: [Int], marked_lines: [Int] = []) -> Size {
@@ -158,7 +158,7 @@ test "eight taps may have pulses exactly a third apart, and nine may have more" 
 
   // None of their beats is a stray, so they fit if strays are allowed.
   uneven = taps_at(samples_of(gaps + [401]))
-  expect first_stray(pattern("1"), uneven, 0) is none
+  expect strays.first_stray(pattern("1"), uneven, 0) is none
   expect choose(pattern("1"), uneven, allows_strays: true) == 0
 }
 
@@ -176,46 +176,6 @@ fn plain_score(lengths: [Int], gaps: [Int], start: Int, allows_strays: Bool = fa
       (if is_stray { plain_change(3, 4) } else { plain_change(low, high) }).pow(2)
     })
     .sum()
-}
-
-fn plain_stray(lengths: [Int], gaps: [Int], start: Int) -> Int? {
-  1 + try plain_strays(lengths, gaps, start).find(true)
-}
-
-type BeatLength = Int where 1 <= it <= 7
-type Lengths = List<BeatLength> where 1 <= it.size <= 4
-
-test "the strays are the model's" (lengths: Lengths, seed: u64) {
-  bar = pattern(lengths.map(length => "{length}").join("+"))
-  var rng = random.new(seed), samples: List<Int> = [0], gaps = List<Int>()
-  for at in 0..16 {
-    gaps.push(lengths[at % lengths.size] * [8, 9, 9, 10, 11, 12, 12, 13][rng.below(8)])
-    samples.push(gaps.sum())
-    for start in 0..lengths.size {
-      expect first_stray(bar, taps_at(samples), start)
-        == plain_stray(lengths.map(length => Int(length)), gaps, start)
-      expect List.filled_by(gaps.size, index => is_stray(bar, taps_at(samples), start, index))
-        == plain_strays(lengths.map(length => Int(length)), gaps, start)
-      expect has_stray(bar, taps_at(samples), start)
-        == plainly_strays(lengths.map(length => Int(length)), gaps, start)
-    }
-  }
-}
-
-test "in any pattern, a beat that swallows the next is a stray" (lengths: Lengths, step: u8) {
-  pulses = lengths.map(length => "{length}").join("+")
-  start = Int(step) % lengths.size
-  played = Band { pulses, start, count: 24 }.tapped()
-
-  // After the missed tap, the taps are on the wrong steps, so this stops there.
-  for missed in 4..played.size - 1 {
-    tapped = taps_at(played[..missed] + [played[missed + 1]])
-    expect is_stray(pattern(pulses), tapped, start, missed - 1)
-  }
-
-  // The same goes for the first beat, where it's the taps before the miss that are on wrong steps.
-  early = taps_at([played[0]] + played[2..])
-  expect is_stray(pattern(pulses), early, start + 1, 0)
 }
 
 test "every start's score is the model's" (lengths: Lengths, gaps: List<u16>, allows_strays: Bool) {

@@ -57,3 +57,10 @@ pub fn read(text: Str, rate: Rate, length: Sample, marked_line: Size?) -> Taps {
 
   Taps.of(taps) else fail TooFew {}
 }
+
+// The time from one tap to the next.
+pub type Gap = Int where 1 <= it < 1 << 48
+
+pub fn gap_after(tapped: Taps, index: Size) -> Gap {
+  tapped[index + 1].sample - tapped[index].sample
+}

@@ -1,0 +1,35 @@
+import random
+import ./fixtures { Band, Lengths, pattern, plain_stray, plain_strays, plainly_strays, taps_at }
+
+test "the strays are the model's" (lengths: Lengths, seed: u64) {
+  bar = pattern(lengths.map(length => "{length}").join("+"))
+  var rng = random.new(seed), samples: List<Int> = [0], gaps = List<Int>()
+  for at in 0..16 {
+    gaps.push(lengths[at % lengths.size] * [8, 9, 9, 10, 11, 12, 12, 13][rng.below(8)])
+    samples.push(gaps.sum())
+    for start in 0..lengths.size {
+      expect first_stray(bar, taps_at(samples), start)
+        == plain_stray(lengths.map(length => Int(length)), gaps, start)
+      expect List.filled_by(gaps.size, index => is_stray(bar, taps_at(samples), start, index))
+        == plain_strays(lengths.map(length => Int(length)), gaps, start)
+      expect has_stray(bar, taps_at(samples), start)
+        == plainly_strays(lengths.map(length => Int(length)), gaps, start)
+    }
+  }
+}
+
+test "in any pattern, a beat that swallows the next is a stray" (lengths: Lengths, step: u8) {
+  pulses = lengths.map(length => "{length}").join("+")
+  start = Int(step) % lengths.size
+  played = Band { pulses, start, count: 24 }.tapped()
+
+  // After the missed tap, the taps are on the wrong steps, so this stops there.
+  for missed in 4..played.size - 1 {
+    tapped = taps_at(played[..missed] + [played[missed + 1]])
+    expect is_stray(pattern(pulses), tapped, start, missed - 1)
+  }
+
+  // The same goes for the first beat, where it's the taps before the miss that are on wrong steps.
+  early = taps_at([played[0]] + played[2..])
+  expect is_stray(pattern(pulses), early, start + 1, 0)
+}
