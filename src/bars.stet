@@ -134,7 +134,7 @@ pub spec fn are_whole_bars(grid: Grid, start: Beat, end: Beat) -> Bool {
 }
 
 // Whether every pulse from a dance's first beat to its last takes this many samples.
-spec fn is_steady(dance: Section, pulse: Int) -> Bool {
+spec fn has_fixed_pulse(dance: Section, pulse: Int) -> Bool {
   opaque
 
   first = dance.first()
@@ -166,7 +166,7 @@ pub fn whole_bars(grid: Grid, start: Beat, end: Beat) -> Int? {
     if result is some(count)
         and grid.previous(end) is some(last)
         and start.section == last.section
-        and is_steady(grid.sections[start.section], pulse) {
+        and has_fixed_pulse(grid.sections[start.section], pulse) {
       pattern = grid.sections[start.section].pattern
       late = grid.position(end) - grid.position(start) - count * pattern.pulses.sum() * pulse
       8 * late.abs() <= pattern.length_of(last.number) * pulse
@@ -205,7 +205,9 @@ pub fn whole_bars(grid: Grid, start: Beat, end: Beat) -> Int? {
 // In a steady dance, a loop lasts as long as its pulses do, to an eighth of its last beat.
 proof fn steady_beats_keep_time(grid: Grid, start: Beat, last: Beat, end: Beat, pulse: Int) {
   require are_whole_bars(grid, start, end), grid.previous(end) == last
-  require start.section == last.section, is_steady(grid.sections[start.section], pulse), pulse >= 0
+  require start.section == last.section,
+    has_fixed_pulse(grid.sections[start.section], pulse),
+    pulse >= 0
   claim {
     pattern = grid.sections[start.section].pattern
     pulses = pattern.pulses_before(last.number + 1) - pattern.pulses_before(start.number)
@@ -219,7 +221,7 @@ proof fn steady_beats_keep_time(grid: Grid, start: Beat, last: Beat, end: Beat, 
 }
 
 proof fn steady_last_beat(dance: Section, until: Int, pulse: Int) {
-  require is_steady(dance, pulse), is_last_beat_full(dance, until)
+  require has_fixed_pulse(dance, pulse), is_last_beat_full(dance, until)
   claim {
     last = dance.last().beat
     due = dance.pattern.length_of(last) * pulse

@@ -192,7 +192,7 @@ pub fn thin(pattern: Pattern, points: [Anchor], tolerance: Sample) -> List<Ancho
       invariant passes_near(pattern, points[from], points[to], points, tolerance)
 
       further = min(to + stride, points.size - 1)
-      if is_steady(pattern, points[from..=further], tolerance) {
+      if fits_one_span(pattern, points[from..=further], tolerance) {
         to = further
         stride *= 2
       } else {
@@ -207,7 +207,8 @@ pub fn thin(pattern: Pattern, points: [Anchor], tolerance: Sample) -> List<Ancho
   anchors
 }
 
-fn is_steady(pattern: Pattern, points: [Anchor], tolerance: Sample) -> Bool {
+// Whether the points need no anchor but the first and the last.
+fn fits_one_span(pattern: Pattern, points: [Anchor], tolerance: Sample) -> Bool {
   claim if result {
     passes_near(pattern, points[0], points[points.size - 1], points, tolerance)
   }

@@ -54,7 +54,7 @@ pub fn mend(pattern: Pattern, tapped: Taps) -> Mended {
   claim if succeeds { is_accounted_for(tapped, result.tapped, result.changes) }
   claim if succeeds { keeps_ends_and_marks(tapped, result.tapped) }
 
-  // Taps are left alone if there are too few, or if any start leaves them no stray.
+  // Taps are left alone if there are too few, or if any start leaves them no flaw.
   spec is_left_alone = tapped.size < 3 * pattern.pulses.size
     or any start in 0..pattern.pulses.size { strays.is_playable(pattern, tapped, start, false) }
   claim if is_left_alone {
@@ -62,7 +62,9 @@ pub fn mend(pattern: Pattern, tapped: Taps) -> Mended {
   }
 
   allowed = tapped.size / (bars_per_mend * pattern.pulses.size)
-  if allowed == 0 or not strays.always_strays(pattern, tapped) { return Mended { tapped } }
+  if allowed == 0 or not strays.has_flaw_from_every_start(pattern, tapped) {
+    return Mended { tapped }
+  }
 
   best = readings.best(Ruler(pattern, tapped))
   if best.mends > allowed { fail Problem.too_many(best.mends, allowed) }

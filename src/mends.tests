@@ -53,7 +53,7 @@ test "each full three bars' worth of taps allows one mend" {
   expect mend_of("2+2+2+3", twice[..24]).samples() == played[..26]
 }
 
-test "nothing is mended if a start has no stray, even one that a mark rules out" {
+test "nothing is mended if a start has no flaw, even one that a mark rules out" {
   // This tap is late enough to be off, but not to be a stray.
   var samples = Band { pulses: "2+2+2+3" }.tapped()
   samples[10] += 4400

@@ -8,14 +8,14 @@ import ./taps { Taps, gap_after }
 
 pub type Problem =
   | tie(lines: List<Size>)  // a bar could begin on any of these lines
-  | stray_tap(line: Size)
+  | flawed_tap(line: Size)
   | wrong_mark(line: Size)
   | marks_disagree(line: Size, other_line: Size)
 
 pub fn Problem.message(self) -> Text {
   match self {
     :tie(lines) => "the taps fit more than one starting beat equally well. " + advice(lines)
-    :stray_tap(line) => "taps, line {line}: this tap doesn't fit the pattern. Was one missed or doubled near here? If not, use --allow-strays. If so, correct the taps or use --mend"
+    :flawed_tap(line) => "taps, line {line}: this tap doesn't fit the pattern. Was one missed or doubled near here? If not, use --allow-strays. If so, correct the taps or use --mend"
     :wrong_mark(line) =>
       "taps, line {line}: this tap is marked as a first beat, but the taps only fit if it isn't"
     :marks_disagree(line, other_line) =>
@@ -84,18 +84,6 @@ fn contenders(pattern: Pattern, tapped: Taps, allows_strays: Bool) -> List<Size>
   found
 }
 
-// A missed tap puts all the later ones on the wrong steps. So the one to blame is where the start
-// that holds out longest goes wrong, even if another start suits more of the taps.
-fn stray_tap(pattern: Pattern, tapped: Taps) -> Problem {
-  claim result is :stray_tap(_)
-
-  steps = List.filled_by(pattern.pulses.size, step => Size(step))
-  index = steps.filter_map(start => strays.first_stray(pattern, tapped, start)).max()
-    else steps.filter_map(start => strays.first_uneven(pattern, tapped, start)).max()
-    else panic("some start has a stray")
-  :stray_tap(tapped[index].line)
-}
-
 // The first line that begins a bar from this start. An added tap has no line to mark, and with less
 // than a bar of taps, a start may put no tap on a first beat.
 fn line_to_mark(pattern: Pattern, tapped: Taps, start: Size) -> Size? {
@@ -130,8 +118,8 @@ fn start_from_taps(pattern: Pattern, tapped: Taps, allows_strays: Bool) -> Size 
       and is_contender(pattern, tapped, found[1], allows_strays)
   }
 
-  if not allows_strays and found.all(start => strays.has_stray(pattern, tapped, start)) {
-    fail stray_tap(pattern, tapped)
+  if not allows_strays and found.all(start => strays.has_flaw(pattern, tapped, start)) {
+    fail Problem.flawed_tap(strays.line_to_blame(pattern, tapped))
   }
 
   if found.size > 1 {
@@ -149,7 +137,7 @@ spec fn is_clear_winner(pattern: Pattern, tapped: Taps, start: Size, allows_stra
   }
 }
 
-// Whether two starts fit about equally well. If all that tie have a stray, then the taps fit none
+// Whether two starts fit about equally well. If all that tie have a flaw, then the taps fit none
 // of them, and a mark wouldn't help.
 spec fn is_tied(pattern: Pattern, tapped: Taps, allows_strays: Bool) -> Bool {
   any start in 0..pattern.pulses.size {
@@ -190,16 +178,16 @@ fn start_from_mark(pattern: Pattern, tapped: Taps, mark: Size, allows_strays: Bo
     }
   }
 
-  if allows_strays or not strays.has_stray(pattern, tapped, start) { return start }
+  if allows_strays or not strays.has_flaw(pattern, tapped, start) { return start }
   score = roughness(pattern, tapped, start, false)
   for other in 0..steps {
     if is_clearly_worse(score, roughness(pattern, tapped, other, false))
-        and not strays.has_stray(pattern, tapped, other) {
+        and not strays.has_flaw(pattern, tapped, other) {
       fail Problem.wrong_mark(tapped[mark].line)
     }
   }
 
-  fail stray_tap(pattern, tapped)
+  fail Problem.flawed_tap(strays.line_to_blame(pattern, tapped))
 }
 
 spec fn obeys_marks(pattern: Pattern, tapped: Taps, start: Size) -> Bool {
@@ -208,7 +196,7 @@ spec fn obeys_marks(pattern: Pattern, tapped: Taps, start: Size) -> Bool {
   }
 }
 
-// Whether some start has no stray, and fits clearly better than the one that the marks call for.
+// Whether some start has no flaw, and fits clearly better than the one that the marks call for.
 spec fn are_marks_beaten(pattern: Pattern, tapped: Taps) -> Bool {
   any better in 0..pattern.pulses.size {
     is_playable(pattern, tapped, better, false) and every marked in 0..pattern.pulses.size {
@@ -259,7 +247,7 @@ pub fn choose(pattern: Pattern, tapped: Taps, allows_strays: Bool = false) -> Si
     strays.is_even(pattern, tapped, result)
   }
 
-  // A start that's marked, or that wins clearly, is accepted unless it has a stray. No other is.
+  // A start that's marked, or that wins clearly, is accepted unless it has a flaw. No other is.
   claim if succeeds { is_accepted(pattern, tapped, result, allows_strays) }
   claim every start in 0..pattern.pulses.size {
     if is_accepted(pattern, tapped, start, allows_strays) { succeeds and result == start }

@@ -1,5 +1,4 @@
 import ./fixtures { Band, Lengths, pattern, plain_pulses, plain_stray, taps_at }
-import ./strays
 import ./taps { Tap }
 
 fn start_of(pulses: Str, samples: [Int], marked_lines: [Int] = []) -> Size {
@@ -77,14 +76,14 @@ test "a missed tap is blamed where it was missed" {
   missed = each(5..35)
   var samples = Band { pulses: "2+2+2+3" }.tapped()
   _ = samples.remove(missed)
-  expect start_of("2+2+2+3", samples, each([], [1])) fails :stray_tap(line) and line == missed + 1
+  expect start_of("2+2+2+3", samples, each([], [1])) fails :flawed_tap(line) and line == missed + 1
 }
 
 // A steady band's taps have to be refused, whichever one is missed but the first or the last.
 fn expect_misses_refused(pulses: Str, start: Size, count: Size) {
   played = Band { pulses, start, count }.tapped()
   for missed in 1..count - 1 {
-    expect start_of(pulses, played[..missed] + played[missed + 1..]) fails :stray_tap(_)
+    expect start_of(pulses, played[..missed] + played[missed + 1..]) fails :flawed_tap(_)
   }
 }
 
@@ -100,12 +99,12 @@ test "a missed tap is refused in a run of any length, if five taps are left" {
 test "a doubled tap is blamed" {
   var samples = Band { pulses: "2+2+2+3" }.tapped()
   samples.insert(10, samples[9] + 900)
-  expect start_of("2+2+2+3", samples) fails :stray_tap(11)
+  expect start_of("2+2+2+3", samples) fails :flawed_tap(11)
 }
 
 test "taps of another dance are refused, and not called a tie" {
   samples = Band { pulses: each("2", "2+2+3", "2+3") }.tapped()
-  expect start_of(each("2+2+2+3", "2+2+3+3"), samples, each([], [1])) fails :stray_tap(_)
+  expect start_of(each("2+2+2+3", "2+2+3+3"), samples, each([], [1])) fails :flawed_tap(_)
 }
 
 test "a mark is refused if the taps or another mark contradict it" {
@@ -117,15 +116,15 @@ test "a mark is refused if the taps or another mark contradict it" {
 test "a right mark isn't blamed for a held beat" {
   // Read from the long beat, these taps are uneven in every bar, but never by over a third.
   samples = [0, 450, 750, 1150, 1450, 1750, 2150, 2450, 2750, 3150, 3450, 3750, 4150]
-  expect start_of("3+3+4", samples, [1]) fails :stray_tap(2)
+  expect start_of("3+3+4", samples, [1]) fails :flawed_tap(2)
 }
 
 test "allowing strays lets a pause through, but settles no tie" {
   steady = Band { pulses: "2+3", start: 1 }.tapped()
   paused = steady[..20] + steady[20..].map(sample => sample + 30_000)
-  expect start_of("2+3", paused) fails :stray_tap(21)
+  expect start_of("2+3", paused) fails :flawed_tap(21)
   expect choose(pattern("2+3"), taps_at(paused, each([], [2])), allows_strays: true) == 1
-  expect start_of("2+3+2+3", paused, each([], [2])) fails :stray_tap(21)
+  expect start_of("2+3+2+3", paused, each([], [2])) fails :flawed_tap(21)
   expect choose(pattern("2+3+2+3"), taps_at(paused), allows_strays: true) fails :tie([2, 4])
 }
 
@@ -138,27 +137,26 @@ test "an allowed pause doesn't pass for the long beat, and so pick the start" {
 test "a beat that's exactly a third longer, or a quarter shorter, isn't a stray" {
   // In floating point, 3 * (4016 / 5) is more than 4 * (3012 / 5).
   expect start_of("5", [0, 3012, 6024, 10_040, 13_052]) == 0
-  expect start_of("5", [0, 3012, 6024, 10_041, 13_053]) fails :stray_tap(4)
+  expect start_of("5", [0, 3012, 6024, 10_041, 13_053]) fails :flawed_tap(4)
   expect start_of("5", [0, 4016, 8032, 11_044, 15_060]) == 0
-  expect start_of("5", [0, 4016, 8032, 11_043, 15_059]) fails :stray_tap(4)
+  expect start_of("5", [0, 4016, 8032, 11_043, 15_059]) fails :flawed_tap(4)
 }
 
 test "a beat may be too long by exactly half the shortest, and too short by more" {
   gaps: List<Int> = [600, 200, 400, 400, 600, 200, 400, 400]
   expect start_of("3+1+2+2", samples_of(gaps + [each(450, 700)])) == 0
-  expect start_of("3+1+2+2", samples_of(gaps + [701])) fails :stray_tap(10)
+  expect start_of("3+1+2+2", samples_of(gaps + [701])) fails :flawed_tap(10)
 }
 
 test "eight taps may have pulses exactly a third apart, and nine may have more" {
   gaps: List<Int> = [300, 350, 350, 350, 350, 350]
   expect start_of("1", samples_of(gaps + [400])) == 0
-  expect start_of("1", samples_of(gaps + [401])) fails :stray_tap(8)
-  expect start_of("1", samples_of([401] + gaps)) fails :stray_tap(3)
+  expect start_of("1", samples_of(gaps + [401])) fails :flawed_tap(8)
+  expect start_of("1", samples_of([401] + gaps)) fails :flawed_tap(3)
   expect start_of("1", samples_of(gaps + [350, 401])) == 0
 
-  // None of their beats is a stray, so they fit if strays are allowed.
+  // Allowing strays lets them through too.
   uneven = taps_at(samples_of(gaps + [401]))
-  expect strays.first_stray(pattern("1"), uneven, 0) is none
   expect choose(pattern("1"), uneven, allows_strays: true) == 0
 }
 

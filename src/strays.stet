@@ -1,4 +1,8 @@
 // Judges whether taps keep to the pattern, when they're read from a given start.
+//
+// A stray is one beat that's far too long or short. A flaw is a reason to doubt the taps: either
+// they have a stray, or they're few and uneven. Flaws decide whether taps are refused or mended,
+// but only strays are listed in the report, or left out of a tempo.
 import ./patterns { Pattern, Pulses }
 import ./taps { Gap, Taps, gap_after }
 
@@ -35,7 +39,7 @@ pub spec fn is_even(pattern: Pattern, tapped: Taps, start: Size) -> Bool {
 }
 
 // Whether they're even, and at no beat's pulse is another too long by over half of any in the bar.
-spec fn is_steady(pattern: Pattern, tapped: Taps, start: Size) -> Bool {
+spec fn is_regular(pattern: Pattern, tapped: Taps, start: Size) -> Bool {
   is_even(pattern, tapped, start) and every one in 0..tapped.size - 1 {
     every other in 0..tapped.size - 1 {
       every length in pattern.pulses {
@@ -47,9 +51,9 @@ spec fn is_steady(pattern: Pattern, tapped: Taps, start: Size) -> Bool {
 }
 
 // In a pattern of just 2s and 3s, it's enough that they're even.
-pub proof fn twos_and_threes_are_steady(pattern: Pattern, tapped: Taps, start: Size) {
+pub proof fn twos_and_threes_are_regular(pattern: Pattern, tapped: Taps, start: Size) {
   require every length in pattern.pulses { 2 <= length <= 3 }
-  claim is_steady(pattern, tapped, start) == is_even(pattern, tapped, start)
+  claim is_regular(pattern, tapped, start) == is_even(pattern, tapped, start)
 }
 
 fn tapped_beat(pattern: Pattern, tapped: Taps, start: Size, index: Size) -> TappedBeat {
@@ -61,26 +65,30 @@ fn tapped_beat(pattern: Pattern, tapped: Taps, start: Size, index: Size) -> Tapp
 // median of seven beats, so it follows even a sudden change of tempo.
 pub fn is_stray(pattern: Pattern, tapped: Taps, start: Size, index: Size) -> Bool {
   require index < tapped.size - 1
-  claim if is_steady(pattern, tapped, start) { not result }
+  claim if is_regular(pattern, tapped, start) { not result }
 
   beat = tapped_beat(pattern, tapped, start, index)
   shortest = pattern.shortest_beat()
   width = min(7, tapped.size - 1)
   from = (index - width / 2).clamp(0, tapped.size - 1 - width)
-  var quicker = 0, slower = 0
+
+  // A beat that's too long at one pulse is too long at every quicker one. So it's too long at the
+  // median just if it is at as many pulses as there are from the quickest up to the median. The
+  // same goes for too short, from the slowest down. Counting them saves sorting fractions.
+  var too_long = 0, too_short = 0
   for at in from..from + width {
     other = tapped_beat(pattern, tapped, start, at)
-    if beat.is_far_slower(other) or beat.overruns(other, shortest) { quicker += 1 }
-    if other.is_far_slower(beat) { slower += 1 }
+    if beat.is_far_slower(other) or beat.overruns(other, shortest) { too_long += 1 }
+    if other.is_far_slower(beat) { too_short += 1 }
   }
 
-  median_rank = width / 2  // counting from the quickest
-  quicker > median_rank or slower >= width - median_rank
+  median_rank = width / 2  // counting from the quickest, which is 0
+  too_long > median_rank or too_short >= width - median_rank
 }
 
 // The first tap that ends a stray beat.
-pub fn first_stray(pattern: Pattern, tapped: Taps, start: Size) -> Size? {
-  claim if is_steady(pattern, tapped, start) { result is none }
+fn first_stray(pattern: Pattern, tapped: Taps, start: Size) -> Size? {
+  claim if is_regular(pattern, tapped, start) { result is none }
   claim if result is none {
     every index in 0..tapped.size - 1 { not is_stray(pattern, tapped, start, index) }
   }
@@ -96,7 +104,7 @@ pub fn first_stray(pattern: Pattern, tapped: Taps, start: Size) -> Size? {
 const few_taps = 8
 
 // If there are only a few taps, the first by which one pulse is over a third longer than another.
-pub fn first_uneven(pattern: Pattern, tapped: Taps, start: Size) -> Size? {
+fn first_uneven(pattern: Pattern, tapped: Taps, start: Size) -> Size? {
   claim (result is none) == (tapped.size > 8 or is_even(pattern, tapped, start))
 
   if tapped.size > few_taps { return none }
@@ -111,28 +119,45 @@ pub fn first_uneven(pattern: Pattern, tapped: Taps, start: Size) -> Size? {
   none
 }
 
-// A few uneven taps count as having a stray, even if none of their beats is one.
-pub fn has_stray(pattern: Pattern, tapped: Taps, start: Size) -> Bool {
-  // Steady taps are never blamed.
-  claim if is_steady(pattern, tapped, start) { not result }
+// `tap` is the index at which it shows. Flaws are ordered by how much they're to blame: a stray
+// more than any uneven taps, and then a later one more than an earlier.
+data Flaw { is_stray: Bool, tap: Size }
 
-  first_stray(pattern, tapped, start) is not none
-    or first_uneven(pattern, tapped, start) is not none
+Flaw is Ordered
+
+fn first_flaw(pattern: Pattern, tapped: Taps, start: Size) -> Flaw? {
+  if first_stray(pattern, tapped, start) is some(tap) { return Flaw { is_stray: true, tap } }
+  Flaw { is_stray: false, tap: try first_uneven(pattern, tapped, start) }
 }
 
-// Whether every start leaves a stray, whatever the marks say.
-pub fn always_strays(pattern: Pattern, tapped: Taps) -> Bool {
+pub fn has_flaw(pattern: Pattern, tapped: Taps, start: Size) -> Bool {
+  // Regular taps are never blamed.
+  claim if is_regular(pattern, tapped, start) { not result }
+
+  first_flaw(pattern, tapped, start) is not none
+}
+
+// Whether the taps have no flaw from this start. Allowing strays lets through either kind.
+pub spec fn is_playable(pattern: Pattern, tapped: Taps, start: Size, allows_strays: Bool) -> Bool {
+  allows_strays or not has_flaw(pattern, tapped, start)
+}
+
+// This goes by the taps alone, whatever the marks say.
+pub fn has_flaw_from_every_start(pattern: Pattern, tapped: Taps) -> Bool {
   claim result
     == every start in 0..pattern.pulses.size { not is_playable(pattern, tapped, start, false) }
 
   for start in 0..pattern.pulses.size {
-    if not has_stray(pattern, tapped, start) { return false }
+    if not has_flaw(pattern, tapped, start) { return false }
   }
 
   true
 }
 
-// Whether the taps have no stray when they're read from this start, or else strays are allowed.
-pub spec fn is_playable(pattern: Pattern, tapped: Taps, start: Size, allows_strays: Bool) -> Bool {
-  allows_strays or not has_stray(pattern, tapped, start)
+// A missed tap puts all the later ones on the wrong steps. So the one to blame is where the start
+// that holds out longest goes wrong, even if another start suits more of the taps.
+pub fn line_to_blame(pattern: Pattern, tapped: Taps) -> Size {
+  flaws = List.filled_by(pattern.pulses.size, start => first_flaw(pattern, tapped, start))
+  worst = flaws.filter_map(flaw => flaw).max() else panic("some start has a flaw")
+  tapped[worst.tap].line
 }

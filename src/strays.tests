@@ -1,6 +1,19 @@
 import random
 import ./fixtures { Band, Lengths, pattern, plain_stray, plain_strays, plainly_strays, taps_at }
 
+test "a few uneven taps have a flaw, though none of their beats is a stray" {
+  uneven = taps_at([0, 300, 650, 1000, 1350, 1700, 2050, 2451])
+  expect first_stray(pattern("1"), uneven, 0) is none
+  expect first_flaw(pattern("1"), uneven, 0) == Flaw { is_stray: false, tap: 7 }
+}
+
+test "a stray is blamed, even if another start holds out longer before it's uneven" {
+  tapped = taps_at([0, 200, 455, 655, 1000])
+  expect first_flaw(pattern("2+3"), tapped, 0) == Flaw { is_stray: false, tap: 4 }
+  expect first_flaw(pattern("2+3"), tapped, 1) == Flaw { is_stray: true, tap: 1 }
+  expect line_to_blame(pattern("2+3"), tapped) == 2
+}
+
 test "the strays are the model's" (lengths: Lengths, seed: u64) {
   bar = pattern(lengths.map(length => "{length}").join("+"))
   var rng = random.new(seed), samples: List<Int> = [0], gaps = List<Int>()
@@ -12,7 +25,7 @@ test "the strays are the model's" (lengths: Lengths, seed: u64) {
         == plain_stray(lengths.map(length => Int(length)), gaps, start)
       expect List.filled_by(gaps.size, index => is_stray(bar, taps_at(samples), start, index))
         == plain_strays(lengths.map(length => Int(length)), gaps, start)
-      expect has_stray(bar, taps_at(samples), start)
+      expect has_flaw(bar, taps_at(samples), start)
         == plainly_strays(lengths.map(length => Int(length)), gaps, start)
     }
   }
