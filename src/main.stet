@@ -184,6 +184,9 @@ fn apply_taps(edit map: BeatMap, tap_text: Str, options: FitOptions) -> Text {
       and identical(made, outcome)
   }
 
+  // The report is given all that it has to tell of.
+  claim before reports.describe(was, request, _, outcome) { outcome.is_complete(was, request) }
+
   // The taps that are fitted are those in the file, but for the changes that the report is given.
   claim before reports.describe(was, request, changes, _) {
     taps.read(tap_text, was.rate, was.length, options.first_beat) returns tapped

@@ -12,27 +12,33 @@ import ./times { Rate }
 
 // `was` is the map before the refit, and `changes` is what mending did to the request's taps.
 pub fn describe(was: BeatMap, request: Request, changes: [Change], outcome: Outcome) -> Text {
-  proved require outcome.is_complete(was, request)
+  spec is_complete = outcome.is_complete(was, request)
   spec pattern = request.pattern
   spec tapped = request.tapped
 
   // The report warns of every loop that doesn't span whole bars.
-  claim every name, place in outcome.map.places {
-    if place.is_broken(outcome.map.grid) { result.contains("Loop \"{name}\"") }
+  claim if is_complete {
+    every name, place in outcome.map.places {
+      if place.is_broken(outcome.map.grid) { result.contains("Loop \"{name}\"") }
+    }
   }
 
   // It tells of every loop that was resized.
-  claim every name, place in outcome.map.places {
-    if was.with_grid(outcome.map.grid).places.get(name) != place {
-      result.contains("Resized loop \"{name}\"")
+  claim if is_complete {
+    every name, place in outcome.map.places {
+      if was.with_grid(outcome.map.grid).places.get(name) != place {
+        result.contains("Resized loop \"{name}\"")
+      }
     }
   }
 
   // No other loop gets a line of either kind.
   claim before loop_lines(_, now, names) {
-    every name in names {
-      now.places.get(name) is some(place)
-        and (place.is_broken(now.grid) or was.with_grid(now.grid).places.get(name) != place)
+    if is_complete {
+      every name in names {
+        now.places.get(name) is some(place)
+          and (place.is_broken(now.grid) or was.with_grid(now.grid).places.get(name) != place)
+      }
     }
   }
 
@@ -40,19 +46,23 @@ pub fn describe(was: BeatMap, request: Request, changes: [Change], outcome: Outc
   claim every change in changes { result.contains(change.report_line(was.rate)) }
 
   // It tells of every stray among the taps, on the steps that they now have.
-  claim any start in 0..pattern.pulses.size {
-    refits.on_taps(outcome.map.grid, tapped).first()?.step == start
-      and every index in 0..tapped.size - 1 {
-        if strays.is_stray(pattern, tapped, start, index) {
-          result.contains(stray_line(tapped, index, was.rate))
+  claim if is_complete {
+    any start in 0..pattern.pulses.size {
+      refits.on_taps(outcome.map.grid, tapped).first()?.step == start
+        and every index in 0..tapped.size - 1 {
+          if strays.is_stray(pattern, tapped, start, index) {
+            result.contains(stray_line(tapped, index, was.rate))
+          }
         }
-      }
+    }
   }
 
   // It tells of every dance that's erased, unless it's in 1+1+1+1 or the pattern being fitted.
-  claim every dance in was.grid.sections {
-    if refits.is_loss(dance, outcome.map.grid, pattern) {
-      result.contains(erased_line(dance, was.rate))
+  claim if is_complete {
+    every dance in was.grid.sections {
+      if refits.is_loss(dance, outcome.map.grid, pattern) {
+        result.contains(erased_line(dance, was.rate))
+      }
     }
   }
 
