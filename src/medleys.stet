@@ -3,7 +3,7 @@ part proofs/medleys
 
 import ./bars
 import ./fitting
-import ./grids { Grid, played_in }
+import ./grids { Beat, Grid, played_in }
 import ./patterns { BeatNumber }
 import ./sections { Anchor, Played, Sample, Section, between, earlier_than, later_than }
 
@@ -20,16 +20,19 @@ spec fn has_full_beat(dances: [Section], from: Int, until: Int) -> Bool {
   }
 }
 
-// Whether `now` has the old beats before the new one on `edge`, on the same samples and steps. It
-// may lack one that's less than half a beat from `edge` and wouldn't be full, and any that fall
+// Whether `now` has the old beats before the `new` ones, on the same samples and steps. It may lack
+// one that's less than half a beat from the first new one and wouldn't be full, and any that fall
 // inside a full beat that lasts until then.
-pub spec fn are_kept_before(was: Grid, now: Grid, edge: Int, beat_length: Int) -> Bool {
-  kept = earlier_than(now.played(), edge)
-  any near: Sample {
-    others = without(earlier_than(was.played(), edge), near)
-    2 * (near - edge).abs() < beat_length
+pub spec fn are_kept_before(was: Grid, now: Grid, new: [Played]) -> Bool {
+  new.size >= 2 and is_head_of(was, earlier_than(now.played(), new[0].sample), now.sections, new)
+}
+
+spec fn is_head_of(was: Grid, kept: [Played], now: [Section], new: [Played]) -> Bool {
+  new.size >= 2 and any near: Sample {
+    edge = new[0].sample
+    2 * (near - edge).abs() < new[1].sample - edge
       and (near == edge or not has_full_beat(was.sections, near, edge))
-      and is_cut_before(others, kept, now.sections, edge)
+      and is_cut_before(without(earlier_than(was.played(), edge), near), kept, now, edge)
   }
 }
 
@@ -40,12 +43,17 @@ spec fn is_cut_before(beats: [Played], kept: [Played], dances: [Section], edge: 
       and has_full_beat(dances, kept[kept.size - 1].sample, edge))
 }
 
-// The same for the old beats after it. There, the full beat is the one on `edge`.
-pub spec fn are_kept_after(was: Grid, now: Grid, edge: Int, beat_length: Int) -> Bool {
-  kept = later_than(now.played(), edge)
-  any near: Sample {
-    others = without(later_than(was.played(), edge), near)
-    2 * (near - edge).abs() < beat_length and is_cut_after(others, kept, now.sections, edge)
+// The same for the old beats after them. There, the full beat is the last new one.
+pub spec fn are_kept_after(was: Grid, now: Grid, new: [Played]) -> Bool {
+  new.size >= 2
+    and is_tail_of(was, later_than(now.played(), new[new.size - 1].sample), now.sections, new)
+}
+
+spec fn is_tail_of(was: Grid, kept: [Played], now: [Section], new: [Played]) -> Bool {
+  new.size >= 2 and any near: Sample {
+    edge = new[new.size - 1].sample
+    2 * (near - edge).abs() < edge - new[new.size - 2].sample
+      and is_cut_after(without(later_than(was.played(), edge), near), kept, now, edge)
   }
 }
 
@@ -59,81 +67,82 @@ spec fn is_cut_after(beats: [Played], kept: [Played], dances: [Section], edge: I
 // The old beats that are kept are those before the new section, or after it, or both. They stay on
 // exactly the same samples. `section` needs two beats.
 pub fn splice(old_grid: Grid, section: Section, keeps_before: Bool, keeps_after: Bool) -> Grid {
-  spec new = section.played()
-  claim between(result.played(), section.first().sample, section.last().sample) == new
+  claim between(result.played(), section.first().sample, section.last().sample) == section.played()
   claim if keeps_before {
-    new.size >= 2
-      and are_kept_before(old_grid, result, new[0].sample, new[1].sample - new[0].sample)
+    are_kept_before(old_grid, result, section.played())
   } else {
     earlier_than(result.played(), section.first().sample).is_empty()
   }
 
   claim if keeps_after {
-    end = new.size - 1
-    new.size >= 2
-      and are_kept_after(old_grid, result, new[end].sample, new[end].sample - new[end - 1].sample)
+    are_kept_after(old_grid, result, section.played())
   } else {
     later_than(result.played(), section.last().sample).is_empty()
   }
 
-  first = section.first()
-  last = section.last()
+  var spliced: List<Section> = if keeps_before { kept_before(old_grid, section) } else { [] }
+  spec before = spliced
+  add_joined(edit spliced, section)
+  whole = spliced[spliced.size - 1]
+  after: List<Section> = if keeps_after { kept_after(old_grid, section, whole) } else { [] }
+  add_each_joined(edit spliced, after)
+  prove keeps_full_beats(before, spliced)
+  proof lies_between(played_in(before), section, played_in(after))
+  Grid.of(spliced) else panic("the kept beats are outside the new section")
+}
+
+// The old beats that stay before a new section.
+fn kept_before(old_grid: Grid, section: Section) -> List<Section> {
+  claim is_head_of(old_grid, played_in(result), result, section.played())
+  claim every beat in played_in(result) { beat.sample < section.first().sample }
+
+  edge = section.first().sample
+  beat_length = section.sample_of(section.first().beat + 1) - edge
+  var cutoff = edge
+
+  // A twin that has had its full time when the new section begins is a beat of its own, and stays.
+  if twin_of(old_grid, edge, beat_length) is some(twin)
+      and not bars.would_be_full(old_grid.sections[twin.section], twin.number, edge) {
+    proof is_only_beat_there(old_grid, twin)
+    cutoff = min(edge, old_grid.sample_of(twin))
+  }
+
   proof sections.played_rise(section)
-  var parts = List<Section>()
-  spec var near_first: Sample = 0
-  if keeps_before {
-    taken = stand_in(old_grid, first.sample, section.sample_of(first.beat + 1) - first.sample)
-    parts = without_last_leftover(beats_between(old_grid, 0, min(first.sample, taken) - 1), section)
-    proof earlier_are_kept(old_grid, first.sample, new[1].sample - new[0].sample, taken)
-    spec near_first = taken
+  proof earlier_are_kept(old_grid, edge, cutoff)
+  without_last_leftover(beats_between(old_grid, 0, cutoff - 1), section)
+}
+
+// The old beats that stay after a new section. `whole` is that section with any earlier beats that
+// it has joined, since those help to time its last beat.
+fn kept_after(old_grid: Grid, section: Section, whole: Section) -> List<Section> {
+  proved require whole.last().sample == section.last().sample
+  claim is_tail_of(old_grid, played_in(result), [whole], section.played())
+  claim every beat in played_in(result) { section.last().sample < beat.sample }
+
+  edge = section.last().sample
+  beat_length = edge - section.sample_of(section.last().beat - 1)
+  var cutoff = edge
+
+  // No twin is spared on this side. Only one that comes before the new beat can have had its full
+  // time by then, and here that's among the beats that the new section replaces anyway.
+  if twin_of(old_grid, edge, beat_length) is some(twin) {
+    cutoff = max(edge, old_grid.sample_of(twin))
   }
 
-  spec head = played_in(parts)
-  spec var tail: [Played] = []
-  add_joined(edit parts, section)
-  spec middle = parts
-  spec var near_last: Sample = 0
-  if keeps_after {
-    taken = stand_in(old_grid, last.sample, last.sample - section.sample_of(last.beat - 1))
-    after = beats_between(old_grid, max(last.sample, taken) + 1, old_grid.last_sample())
-    kept = without_first_leftover(parts[parts.size - 1], after)
-    for index, part in kept {
-      invariant played_in(parts) == head + new + played_in(kept[..index])
-      invariant keeps_full_beats(middle, parts)
+  proof sections.played_rise(section)
+  proof later_are_kept(old_grid, edge, cutoff)
+  without_first_leftover(whole, beats_between(old_grid, cutoff + 1, old_grid.last_sample()))
+}
 
-      add_joined(edit parts, part)
-    }
-
-    spec tail = played_in(kept)
-    spec near_last = taken
-    proof later_are_kept(
-      old_grid,
-      last.sample,
-      new[new.size - 1].sample - new[new.size - 2].sample,
-      taken,
-    )
+// A new beat's twin is the nearest old one, if that's under half of `beat_length` away. They're the
+// same beat of the music, and keeping both would stutter.
+fn twin_of(old_grid: Grid, sample: Sample, beat_length: Int) -> Beat? {
+  claim if result is some(twin) {
+    old_grid.is_nearest(twin, sample) and 2 * (old_grid.position(twin) - sample).abs() < beat_length
   }
 
-  prove if keeps_before {
-    is_cut_before(
-      without(earlier_than(old_grid.played(), first.sample), near_first),
-      head,
-      parts,
-      first.sample,
-    )
-  }
-
-  prove if keeps_after {
-    is_cut_after(
-      without(later_than(old_grid.played(), last.sample), near_last),
-      tail,
-      parts,
-      last.sample,
-    )
-  }
-
-  proof sections.splits_in_three(head, new, tail, first.sample, last.sample)
-  Grid.of(parts) else panic("the kept beats are outside the new section")
+  nearest = old_grid.nearest(sample)
+  if 2 * (old_grid.sample_of(nearest) - sample).abs() < beat_length { nearest } else { none }
 }
 
 // Whether a spliced grid still has any beats of an old dance, which isn't in the new pattern. What
@@ -193,21 +202,6 @@ fn is_leftover(earlier: Section, old_beats: Section, later: Section) -> Bool {
   bars.ends_on_full_beat(earlier, later.first().sample)
     and joined(earlier, old_beats) is none
     and joined(old_beats, later) is none
-}
-
-// An old beat within half a beat of a new one is the same beat of the music, and keeping both would
-// stutter. This returns the sample of the nearest such beat, or else the new one's. But an old beat
-// that has had its full time when the new one comes is a beat of its own.
-fn stand_in(grid: Grid, sample: Sample, beat_length: Int) -> Sample {
-  claim is_stand_in(grid, sample, beat_length, result)
-  claim result == sample or not has_full_beat(grid.sections, result, sample)
-
-  beat = grid.nearest(sample)
-  if bars.would_be_full(grid.sections[beat.section], beat.number, sample) { return sample }
-
-  nearest = grid.sample_of(beat)
-  proof is_only_beat_there(grid, beat)
-  if 2 * (nearest - sample).abs() < beat_length { nearest } else { sample }
 }
 
 // The beats that are on the samples from `low` to `high`.
@@ -281,6 +275,18 @@ fn exact_anchors(section: Section, first: BeatNumber, last: BeatNumber) -> List<
   }
 
   anchors
+}
+
+fn add_each_joined(edit parts: List<Section>, later: [Section]) {
+  claim played_in(parts) == played_in(old parts) + played_in(later)
+  claim keeps_full_beats(old parts, parts)
+
+  for index, section in later {
+    invariant played_in(parts) == played_in(old parts) + played_in(later[..index])
+    invariant keeps_full_beats(old parts, parts)
+
+    add_joined(edit parts, section)
+  }
 }
 
 fn add_joined(edit parts: List<Section>, section: Section) {

@@ -37,25 +37,15 @@ pub spec fn on_taps(grid: Grid, tapped: Taps) -> [Played] {
 
 // Whether the beats before the fitted ones are the old beats, or else all in the fitted pattern.
 spec fn is_as_asked_before(was: Grid, now: Grid, fitted: [Played], keeps_old: Bool) -> Bool {
-  fitted.size >= 2 and {
-    first = fitted[0]
-    if keeps_old {
-      medleys.are_kept_before(was, now, first.sample, fitted[1].sample - first.sample)
-    } else {
-      every beat in earlier_than(now.played(), first.sample) { beat.pattern == first.pattern }
-    }
-  }
+  if keeps_old { return medleys.are_kept_before(was, now, fitted) }
+  first = fitted.first() else return false
+  every beat in earlier_than(now.played(), first.sample) { beat.pattern == first.pattern }
 }
 
 spec fn is_as_asked_after(was: Grid, now: Grid, fitted: [Played], keeps_old: Bool) -> Bool {
-  fitted.size >= 2 and {
-    last = fitted[fitted.size - 1]
-    if keeps_old {
-      medleys.are_kept_after(was, now, last.sample, last.sample - fitted[fitted.size - 2].sample)
-    } else {
-      every beat in later_than(now.played(), last.sample) { beat.pattern == last.pattern }
-    }
-  }
+  if keeps_old { return medleys.are_kept_after(was, now, fitted) }
+  last = fitted.last() else return false
+  every beat in later_than(now.played(), last.sample) { beat.pattern == last.pattern }
 }
 
 // Whether no cue or loop is lost or made up, and each that's tied has gone to the nearest beat.

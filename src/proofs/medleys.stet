@@ -96,43 +96,39 @@ proof fn between_is_run(section: Section, low: Int, high: Int, first: Int, last:
   if from < to { sections.between_is_slice(beats, low, high, from, to) }
 }
 
-spec fn is_stand_in(grid: Grid, sample: Int, beat_length: Int, taken: Int) -> Bool {
-  taken == sample
-    or (2 * (taken - sample).abs() < beat_length and every beat: grids.Beat {
-      if grid.has(beat) {
-        (taken - sample).abs() <= (grid.position(beat) - sample).abs()
-      }
-    })
+spec fn has_no_beat_nearer(grid: Grid, edge: Int, cutoff: Int) -> Bool {
+  every beat: Beat {
+    if grid.has(beat) { (cutoff - edge).abs() <= (grid.position(beat) - edge).abs() }
+  }
 }
 
-// No old beat is between a new one and the one that it stands in for, so only that one is lost.
-proof fn earlier_are_kept(grid: Grid, edge: Sample, beat_length: Int, taken: Sample) {
-  require beat_length >= 1, is_stand_in(grid, edge, beat_length, taken)
-  claim without(earlier_than(grid.played(), edge), taken)
-    == between(grid.played(), 0, min(edge, taken) - 1)
+// No old beat is between a new one and its twin, so cutting at the twin loses only that one.
+proof fn earlier_are_kept(grid: Grid, edge: Sample, cutoff: Sample) {
+  require cutoff <= edge, has_no_beat_nearer(grid, edge, cutoff)
+  claim without(earlier_than(grid.played(), edge), cutoff) == between(grid.played(), 0, cutoff - 1)
 
   grids.played_are_beats(grid)
 
   sections.filters_combine(
     grid.played(),
     beat => beat.sample < edge,
-    beat => beat.sample != taken,
-    beat => 0 <= beat.sample <= min(edge, taken) - 1,
+    beat => beat.sample != cutoff,
+    beat => 0 <= beat.sample <= cutoff - 1,
   )
 }
 
-proof fn later_are_kept(grid: Grid, edge: Sample, beat_length: Int, taken: Sample) {
-  require beat_length >= 1, is_stand_in(grid, edge, beat_length, taken)
-  claim without(later_than(grid.played(), edge), taken)
-    == between(grid.played(), max(edge, taken) + 1, grid.last_sample())
+proof fn later_are_kept(grid: Grid, edge: Sample, cutoff: Sample) {
+  require edge <= cutoff, has_no_beat_nearer(grid, edge, cutoff)
+  claim without(later_than(grid.played(), edge), cutoff)
+    == between(grid.played(), cutoff + 1, grid.last_sample())
 
   grids.played_are_beats(grid)
 
   sections.filters_combine(
     grid.played(),
     beat => beat.sample > edge,
-    beat => beat.sample != taken,
-    beat => max(edge, taken) + 1 <= beat.sample <= grid.last_sample(),
+    beat => beat.sample != cutoff,
+    beat => cutoff + 1 <= beat.sample <= grid.last_sample(),
   )
 }
 
@@ -142,6 +138,24 @@ spec fn keeps_full_beats(was: [Section], now: [Section]) -> Bool {
       if has_full_beat(was, from, until) { has_full_beat(now, from, until) }
     }
   }
+}
+
+// With other beats only on either side of it, a section splits them all in three.
+proof fn lies_between(head: [Played], section: Section, tail: [Played]) {
+  spec low = section.first().sample
+  spec high = section.last().sample
+  spec beats = head + section.played() + tail
+
+  require every beat in head { beat.sample < low }
+  require every beat in tail { high < beat.sample }
+
+  claim earlier_than(beats, low) == head and later_than(beats, high) == tail
+  claim between(beats, low, high) == section.played()
+  claim section.played()[0].sample == low
+    and section.played()[section.played().size - 1].sample == high
+
+  sections.played_rise(section)
+  sections.splits_in_three(head, section.played(), tail, low, high)
 }
 
 // A beat is timed by those before it, so it's as full as it was when its dance goes on for longer.
@@ -159,7 +173,7 @@ proof fn full_beats_stay_full(dance: Section, longer: Section) {
   }
 }
 
-proof fn is_only_beat_there(grid: Grid, beat: grids.Beat) {
+proof fn is_only_beat_there(grid: Grid, beat: Beat) {
   require grid.has(beat)
   claim every index in 0..grid.sections.size {
     every number in grid.sections[index].first().beat..=grid.sections[index].last().beat {
@@ -168,7 +182,7 @@ proof fn is_only_beat_there(grid: Grid, beat: grids.Beat) {
       }
     }
   } by {
-    other = grids.Beat { section: index, number }
+    other = Beat { section: index, number }
     if other.is_before(beat) { grids.beats_rise(grid, other, beat) }
     if beat.is_before(other) { grids.beats_rise(grid, beat, other) }
   }
