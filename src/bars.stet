@@ -70,54 +70,46 @@ pub fn find(grid: Grid, address: Address) -> Beat? {
 // A beat's place in its bar, where the first is 0.
 spec fn step(section: Section, beat: Int) -> Int { beat % section.pattern.pulses.size }
 
-// Whether a beat, as its dance's last and lasting until the sample `until`, is within an eighth of
-// what its pulses would take at the tempo of the bar before it. A dance's first beat never is.
-pub spec fn is_full(dance: Section, last: Int, until: Int) -> Bool {
+// Whether a beat, as its section's last and lasting until the sample `until`, is within an eighth
+// of what its pulses would take at the tempo of the bar before it. A section's first beat never is.
+pub spec fn is_full(section: Section, last: Int, until: Int) -> Bool {
   opaque
 
-  pattern = dance.pattern
-  from = max(dance.first().beat, last - pattern.pulses.size)
+  pattern = section.pattern
+  from = max(section.first().beat, last - pattern.pulses.size)
 
   // Both of these are multiplied by that bar's pulses, so that nothing is rounded.
-  due = pattern.pulses[step(dance, last)] * (dance.position(last) - dance.position(from))
+  due = pattern.pulses[step(section, last)] * (section.position(last) - section.position(from))
   taken =
-    (until - dance.position(last)) * (pattern.pulses_before(last) - pattern.pulses_before(from))
+    (until - section.position(last)) * (pattern.pulses_before(last) - pattern.pulses_before(from))
   from < last and 7 * due <= 8 * taken <= 9 * due
 }
 
-spec fn is_last_beat_full(dance: Section, until: Int) -> Bool {
-  is_full(dance, dance.last().beat, until)
-}
+// The same, for the program to run. It's kept apart from `is_full`, which checks it.
+pub fn would_be_full(section: Section, last: BeatNumber, until: Sample) -> Bool {
+  require section.has(last)
+  claim result == is_full(section, last, until)
 
-pub fn would_be_full(dance: Section, last: BeatNumber, until: Sample) -> Bool {
-  require dance.has(last)
-  claim result == is_full(dance, last, until)
-
-  pattern = dance.pattern
-  from = max(dance.first().beat, last - pattern.beats_per_bar())
+  pattern = section.pattern
+  from = max(section.first().beat, last - pattern.beats_per_bar())
   if from == last { return false }
 
-  sample = dance.sample_of(last)
-  due = i128(sample - dance.sample_of(from)) * pattern.length_of(last)
+  sample = section.sample_of(last)
+  due = i128(sample - section.sample_of(from)) * pattern.length_of(last)
   taken = i128(until - sample) * (pattern.pulse_of(last) - pattern.pulse_of(from))
   7 * due <= 8 * taken <= 9 * due
 }
 
-pub fn ends_on_full_beat(dance: Section, until: Sample) -> Bool {
-  claim result == is_last_beat_full(dance, until)
-
-  would_be_full(dance, dance.last().beat, until)
-}
-
 // Whether the beats that a loop plays are whole bars. They run from `start` to the one before
-// `end`, which isn't played, and may belong to the next dance. Each dance's last beat among them
-// has to be full. Across sections, every bar that's begun has to be played from its first step to
-// its last.
+// `end`, which isn't played, and may belong to the next section. Each section's last beat among
+// them has to be full. Across sections, every bar that's begun has to be played from its first step
+// to its last.
 pub spec fn are_whole_bars(grid: Grid, start: Beat, end: Beat) -> Bool {
   grid.has(start)
     and grid.has(end)
     and (every index in start.section..end.section {
-      is_last_beat_full(grid.sections[index], grid.sections[index + 1].first().sample)
+      earlier = grid.sections[index]
+      is_full(earlier, earlier.last().beat, grid.sections[index + 1].first().sample)
     })
     and grid.previous(end) is some(last)
     and if start.section == last.section {
@@ -133,25 +125,25 @@ pub spec fn are_whole_bars(grid: Grid, start: Beat, end: Beat) -> Bool {
     }
 }
 
-// Whether every pulse from a dance's first beat to its last takes this many samples.
-spec fn has_fixed_pulse(dance: Section, pulse: Int) -> Bool {
+// Whether every pulse from a section's first beat to its last takes this many samples.
+spec fn has_fixed_pulse(section: Section, pulse: Int) -> Bool {
   opaque
 
-  first = dance.first()
-  every beat in first.beat..=dance.last().beat {
-    dance.position(beat) - first.sample
-      == (dance.pattern.pulses_before(beat) - dance.pattern.pulses_before(first.beat)) * pulse
+  first = section.first()
+  every beat in first.beat..=section.last().beat {
+    section.position(beat) - first.sample
+      == (section.pattern.pulses_before(beat) - section.pattern.pulses_before(first.beat)) * pulse
   }
 }
 
 // How many bars are played from one beat up to a later one, or none if they aren't whole. Within a
 // section, the count may start on any step. Across sections, it has to run from bar line to bar
-// line. They aren't whole if a dance's last beat is among them, and isn't full.
+// line. They aren't whole if a section's last beat is among them, and isn't full.
 pub fn whole_bars(grid: Grid, start: Beat, end: Beat) -> Int? {
   require grid.has(start), grid.has(end), start.is_before(end)
   claim (result is not none) == are_whole_bars(grid, start, end)
 
-  // In one dance, a loop that passes lasts exactly that many bars' pulses, so nobody is
+  // In one section, a loop that passes lasts exactly that many bars' pulses, so nobody is
   // wrong-footed.
   claim if result is some(count)
       and grid.previous(end) is some(last)
@@ -161,7 +153,7 @@ pub fn whole_bars(grid: Grid, start: Beat, end: Beat) -> Int? {
       == count * pattern.pulses.sum()
   }
 
-  // If that dance's pulse is steady, the loop comes round on time, to an eighth of its last beat.
+  // If that section's pulse is steady, the loop comes round on time, to an eighth of its last beat.
   claim every pulse: Sample {
     if result is some(count)
         and grid.previous(end) is some(last)
@@ -176,8 +168,9 @@ pub fn whole_bars(grid: Grid, start: Beat, end: Beat) -> Int? {
   }
 
   for index in start.section..end.section {
-    next_dance = grid.sections[index + 1]
-    if not ends_on_full_beat(grid.sections[index], next_dance.first().sample) { return none }
+    earlier = grid.sections[index]
+    later = grid.sections[index + 1]
+    if not would_be_full(earlier, earlier.last().beat, later.first().sample) { return none }
   }
 
   last = grid.previous(end) else panic("the start is before it")
@@ -202,7 +195,7 @@ pub fn whole_bars(grid: Grid, start: Beat, end: Beat) -> Int? {
   address_of(grid, last).bar + 1 - address_of(grid, start).bar
 }
 
-// In a steady dance, a loop lasts as long as its pulses do, to an eighth of its last beat.
+// In a steady section, a loop lasts as long as its pulses do, to an eighth of its last beat.
 proof fn steady_beats_keep_time(grid: Grid, start: Beat, last: Beat, end: Beat, pulse: Int) {
   require are_whole_bars(grid, start, end), grid.previous(end) == last
   require start.section == last.section,
@@ -220,17 +213,17 @@ proof fn steady_beats_keep_time(grid: Grid, start: Beat, last: Beat, end: Beat, 
   }
 }
 
-proof fn steady_last_beat(dance: Section, until: Int, pulse: Int) {
-  require has_fixed_pulse(dance, pulse), is_last_beat_full(dance, until)
+proof fn steady_last_beat(section: Section, until: Int, pulse: Int) {
+  require has_fixed_pulse(section, pulse), is_full(section, section.last().beat, until)
   claim {
-    last = dance.last().beat
-    due = dance.pattern.length_of(last) * pulse
-    7 * due <= 8 * (until - dance.position(last)) <= 9 * due
+    last = section.last().beat
+    due = section.pattern.length_of(last) * pulse
+    7 * due <= 8 * (until - section.position(last)) <= 9 * due
   }
 
-  last = dance.last().beat
-  from = max(dance.first().beat, last - dance.pattern.pulses.size)
-  patterns.pulses_rise(dance.pattern, from, last)
-  prove dance.position(last) - dance.position(from)
-    == (dance.pattern.pulses_before(last) - dance.pattern.pulses_before(from)) * pulse
+  last = section.last().beat
+  from = max(section.first().beat, last - section.pattern.pulses.size)
+  patterns.pulses_rise(section.pattern, from, last)
+  prove section.position(last) - section.position(from)
+    == (section.pattern.pulses_before(last) - section.pattern.pulses_before(from)) * pulse
 }

@@ -19,8 +19,8 @@ test "what isn't an address is refused" {
 test "bars are numbered from the pickup, and on through a change of pattern" {
   track = medley()
   var addresses = List<Text>()
-  for index, part in track.sections {
-    for number in part.first().beat..=part.last().beat {
+  for index, current in track.sections {
+    for number in current.first().beat..=current.last().beat {
       beat = Beat { section: index, number }
       addresses.push("{address_of(track, beat)}")
       expect find(track, address_of(track, beat)) == beat
@@ -64,9 +64,9 @@ test "the beat at a loop's end isn't played, so it may be any step of the next d
   expect bars_between(three, "1.1", "4.2") == 3
 }
 
-// A dance that's followed, from the sample `until`, by a bar of 2+2 and one more beat.
-fn followed(dance: Section, until: Int) -> Grid {
-  grid([dance, section("2+2", [(0, until), (2, until + 400)])])
+// A section that's followed, from the sample `until`, by a bar of 2+2 and one more beat.
+fn followed(first: Section, until: Int) -> Grid {
+  grid([first, section("2+2", [(0, until), (2, until + 400)])])
 }
 
 test "a dance's last beat is full within an eighth, either way, of its own pulses" {

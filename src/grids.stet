@@ -17,15 +17,15 @@ fn follows(earlier: Section, later: Section) -> Bool {
 }
 
 // Returns none if there are no sections, or they overlap.
-pub fn Grid.of(take parts: List<Section>) -> Grid? {
-  claim if result is some(grid) { grid.sections == old parts }
+pub fn Grid.of(take in_order: List<Section>) -> Grid? {
+  claim if result is some(grid) { grid.sections == old in_order }
 
-  if parts.is_empty() { return none }
-  for i in 1..parts.size {
-    if not follows(parts[i - 1], parts[i]) { return none }
+  if in_order.is_empty() { return none }
+  for i in 1..in_order.size {
+    if not follows(in_order[i - 1], in_order[i]) { return none }
   }
 
-  Grid { sections: parts }
+  Grid { sections: in_order }
 }
 
 pub fn Grid.last_sample(self) -> Sample { @sections[@sections.size - 1].last().sample }
@@ -49,7 +49,7 @@ pub spec fn Grid.position(self, beat: Beat) -> Int {
   if @has(beat) { @sections[beat.section].position(beat.number) } else { 0 }
 }
 
-pub spec fn played_in(parts: [Section]) -> [Played] { parts.flat_map(part => part.played()) }
+pub spec fn played_in(run: [Section]) -> [Played] { run.flat_map(section => section.played()) }
 
 // All of its beats, in order.
 pub spec fn Grid.played(self) -> [Played] { played_in(@sections) }
@@ -136,8 +136,8 @@ pub spec fn Grid.rank(self, beat: Beat) -> Int {
   beats_in(@sections[..beat.section]) + beat.number - @sections[beat.section].first().beat
 }
 
-spec fn beats_in(parts: [Section]) -> Int {
-  parts.sum(part => part.last().beat - part.first().beat + 1)
+spec fn beats_in(run: [Section]) -> Int {
+  run.sum(section => section.last().beat - section.first().beat + 1)
 }
 
 // This beat and up to `reach` on each side of it, in order, whichever sections they're in.

@@ -11,11 +11,11 @@ spec fn without(beats: [Played], sample: Int) -> [Played] {
   beats.filter(beat => beat.sample != sample)
 }
 
-// Whether a dance has a beat on the sample `from` that's full if it lasts until `until`.
-spec fn has_full_beat(dances: [Section], from: Int, until: Int) -> Bool {
-  any dance in dances {
-    any beat in dance.first().beat..=dance.last().beat {
-      dance.position(beat) == from and bars.is_full(dance, beat, until)
+// Whether one of these has a beat on the sample `from` that's full if it lasts until `until`.
+spec fn has_full_beat(among: [Section], from: Int, until: Int) -> Bool {
+  any section in among {
+    any beat in section.first().beat..=section.last().beat {
+      section.position(beat) == from and bars.is_full(section, beat, until)
     }
   }
 }
@@ -36,11 +36,11 @@ spec fn is_head_of(was: Grid, kept: [Played], now: [Section], new: [Played]) -> 
   }
 }
 
-spec fn is_cut_before(beats: [Played], kept: [Played], dances: [Section], edge: Int) -> Bool {
+spec fn is_cut_before(beats: [Played], kept: [Played], now: [Section], edge: Int) -> Bool {
   kept == beats
     or (1 <= kept.size <= beats.size
       and kept == beats[..kept.size]
-      and has_full_beat(dances, kept[kept.size - 1].sample, edge))
+      and has_full_beat(now, kept[kept.size - 1].sample, edge))
 }
 
 // The same for the old beats after them. There, the full beat is the last new one.
@@ -57,11 +57,11 @@ spec fn is_tail_of(was: Grid, kept: [Played], now: [Section], new: [Played]) -> 
   }
 }
 
-spec fn is_cut_after(beats: [Played], kept: [Played], dances: [Section], edge: Int) -> Bool {
+spec fn is_cut_after(beats: [Played], kept: [Played], now: [Section], edge: Int) -> Bool {
   kept == beats
     or (1 <= kept.size <= beats.size
       and kept == beats[beats.size - kept.size..]
-      and has_full_beat(dances, edge, kept[0].sample))
+      and has_full_beat(now, edge, kept[0].sample))
 }
 
 // The old beats that are kept are those before the new section, or after it, or both. They stay on
@@ -145,19 +145,21 @@ fn twin_of(old_grid: Grid, sample: Sample, beat_length: Int) -> Beat? {
   if 2 * (old_grid.sample_of(nearest) - sample).abs() < beat_length { nearest } else { none }
 }
 
-// Whether a spliced grid still has any beats of an old dance, which isn't in the new pattern. What
-// a splice takes out is all in one run, so they'd include the dance's first beat or its last.
-pub fn keeps_some_of(grid: Grid, dance: Section) -> Bool {
+// Whether a spliced grid still has any beats of an old section, which isn't in the new pattern.
+// What a splice takes out is all in one run, so they'd include the section's first beat or its
+// last.
+pub fn keeps_some_of(grid: Grid, old_section: Section) -> Bool {
   claim if result {
-    any was in dance.played() {
+    any was in old_section.played() {
       any now in grid.played() { now.sample == was.sample and now.pattern == was.pattern }
     }
   }
 
-  proof sections.played_rise(dance)
-  grid.sections.any(part => {
-    (has_beat_on(part, dance.first().sample) or has_beat_on(part, dance.last().sample))
-      and part.pattern == dance.pattern
+  proof sections.played_rise(old_section)
+  grid.sections.any(section => {
+    (has_beat_on(section, old_section.first().sample)
+        or has_beat_on(section, old_section.last().sample))
+      and section.pattern == old_section.pattern
   })
 }
 
@@ -171,7 +173,7 @@ fn has_beat_on(section: Section, sample: Sample) -> Bool {
   section.sample_of(beat) == sample
 }
 
-// The old dances before a new one, less the last if it's left over.
+// The old sections before a new one, less the last if it's left over.
 fn without_last_leftover(take before: List<Section>, new: Section) -> List<Section> {
   claim is_cut_before(played_in(old before), played_in(result), result, new.first().sample)
 
@@ -183,7 +185,7 @@ fn without_last_leftover(take before: List<Section>, new: Section) -> List<Secti
   before
 }
 
-// The old dances after a new one, less the first if it's left over.
+// The old sections after a new one, less the first if it's left over.
 fn without_first_leftover(new: Section, take after: List<Section>) -> List<Section> {
   claim is_cut_after(played_in(old after), played_in(result), [new], new.last().sample)
 
@@ -196,10 +198,10 @@ fn without_first_leftover(new: Section, take after: List<Section>) -> List<Secti
   after
 }
 
-// Whether some old beats would be a dance of their own between two others, though the earlier of
+// Whether some old beats would be a section of their own between two others, though the earlier of
 // those ends on a full beat without them.
 fn is_leftover(earlier: Section, old_beats: Section, later: Section) -> Bool {
-  bars.ends_on_full_beat(earlier, later.first().sample)
+  bars.would_be_full(earlier, earlier.last().beat, later.first().sample)
     and joined(earlier, old_beats) is none
     and joined(old_beats, later) is none
 }
@@ -208,9 +210,9 @@ fn is_leftover(earlier: Section, old_beats: Section, later: Section) -> Bool {
 fn beats_between(grid: Grid, low: Int, high: Int) -> List<Section> {
   claim played_in(result) == between(grid.played(), low, high)
 
-  var parts = List<Section>()
+  var kept = List<Section>()
   for index, section in grid.sections {
-    invariant played_in(parts) == between(played_in(grid.sections[..index]), low, high)
+    invariant played_in(kept) == between(played_in(grid.sections[..index]), low, high)
 
     proof between_next(grid.sections, index, low, high)
     proof sections.played_rise(section)
@@ -227,10 +229,10 @@ fn beats_between(grid: Grid, low: Int, high: Int) -> List<Section> {
     }
 
     proof between_is_run(section, low, high, first, last)
-    if first <= last { parts.push(cut(section, first, last)) }
+    if first <= last { kept.push(cut(section, first, last)) }
   }
 
-  parts
+  kept
 }
 
 fn cut(section: Section, first: BeatNumber, last: BeatNumber) -> Section {
@@ -250,9 +252,9 @@ fn cut(section: Section, first: BeatNumber, last: BeatNumber) -> Section {
     head[..head.size - 1] + inner + tail[1..]
   }
 
-  piece = Section.of(section.pattern, anchors) else panic("a section's beats have room")
-  proof retracing_keeps_beats(section, piece)
-  piece
+  shorter = Section.of(section.pattern, anchors) else panic("a section's beats have room")
+  proof retracing_keeps_beats(section, shorter)
+  shorter
 }
 
 // A span that's cut short rounds differently, so it may need more anchors to keep its beats still.
@@ -277,28 +279,28 @@ fn exact_anchors(section: Section, first: BeatNumber, last: BeatNumber) -> List<
   anchors
 }
 
-fn add_each_joined(edit parts: List<Section>, later: [Section]) {
-  claim played_in(parts) == played_in(old parts) + played_in(later)
-  claim keeps_full_beats(old parts, parts)
+fn add_each_joined(edit spliced: List<Section>, later: [Section]) {
+  claim played_in(spliced) == played_in(old spliced) + played_in(later)
+  claim keeps_full_beats(old spliced, spliced)
 
   for index, section in later {
-    invariant played_in(parts) == played_in(old parts) + played_in(later[..index])
-    invariant keeps_full_beats(old parts, parts)
+    invariant played_in(spliced) == played_in(old spliced) + played_in(later[..index])
+    invariant keeps_full_beats(old spliced, spliced)
 
-    add_joined(edit parts, section)
+    add_joined(edit spliced, section)
   }
 }
 
-fn add_joined(edit parts: List<Section>, section: Section) {
-  claim played_in(parts) == played_in(old parts) + section.played()
-  claim parts.size >= 1 and parts[parts.size - 1].last().sample == section.last().sample
-  claim keeps_full_beats(old parts, parts)
+fn add_joined(edit spliced: List<Section>, section: Section) {
+  claim played_in(spliced) == played_in(old spliced) + section.played()
+  claim spliced.size >= 1 and spliced[spliced.size - 1].last().sample == section.last().sample
+  claim keeps_full_beats(old spliced, spliced)
 
-  if parts.last() is some(earlier) and joined(earlier, section) is some(both) {
+  if spliced.last() is some(earlier) and joined(earlier, section) is some(both) {
     proof full_beats_stay_full(earlier, both)
-    parts[parts.size - 1] = both
+    spliced[spliced.size - 1] = both
   } else {
-    parts.push(section)
+    spliced.push(section)
   }
 }
 

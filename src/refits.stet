@@ -73,11 +73,14 @@ spec fn has_best_resizes(now: BeatMap, was: BeatMap) -> Bool {
   }
 }
 
-// Whether a grid has none of an old dance's beats, and that dance's pattern is worth telling of.
-pub spec fn is_loss(dance: Section, grid: Grid, fitted: Pattern) -> Bool {
-  dance.pattern.pulses != [1, 1, 1, 1] and dance.pattern != fitted and every was in dance.played() {
-    every now in grid.played() { now.sample != was.sample or now.pattern != was.pattern }
-  }
+// Whether a grid has none of an old section's beats, and that section's pattern is worth telling
+// of.
+pub spec fn is_loss(section: Section, grid: Grid, fitted: Pattern) -> Bool {
+  section.pattern.pulses != [1, 1, 1, 1]
+    and section.pattern != fitted
+    and every was in section.played() {
+      every now in grid.played() { now.sample != was.sample or now.pattern != was.pattern }
+    }
 }
 
 // Whether it has the right start, every lost section, and just the loops that are broken or
@@ -166,7 +169,7 @@ pub fn refit(map: BeatMap, request: Request) -> Outcome {
   broken = broken_loops(now)
   if request.resizes_loops { now.resize_loops(map) }
   proof changes_were_broken(map.with_grid(grid), now, broken)
-  erased = erased_dances(map.grid, grid, request.pattern)
+  erased = erased_sections(map.grid, grid, request.pattern)
   Outcome { map: now, start: fitted.section.first().beat, broken, erased }
 }
 
@@ -206,15 +209,15 @@ pub proof fn resizing_only_mends_loops(map: BeatMap, request: Request) {
 }
 
 // Replacing the four-beat grid, or an earlier fit in the same pattern, is what a fit is for.
-fn erased_dances(was: Grid, now: Grid, fitted: Pattern) -> List<Section> {
-  claim every dance in was.sections {
-    if is_loss(dance, now, fitted) { result.has(dance) }
+fn erased_sections(was: Grid, now: Grid, fitted: Pattern) -> List<Section> {
+  claim every section in was.sections {
+    if is_loss(section, now, fitted) { result.has(section) }
   }
 
-  was.sections.filter(dance => {
-    dance.pattern != patterns.four_beats()
-      and dance.pattern != fitted
-      and not medleys.keeps_some_of(now, dance)
+  was.sections.filter(section => {
+    section.pattern != patterns.four_beats()
+      and section.pattern != fitted
+      and not medleys.keeps_some_of(now, section)
   })
 }
 

@@ -57,11 +57,11 @@ pub fn describe(was: BeatMap, request: Request, changes: [Change], outcome: Outc
     }
   }
 
-  // It tells of every dance that's erased, unless it's in 1+1+1+1 or the pattern being fitted.
+  // It tells of every section that's erased, unless it's in 1+1+1+1 or the pattern being fitted.
   claim if is_complete {
-    every dance in was.grid.sections {
-      if refits.is_loss(dance, outcome.map.grid, pattern) {
-        result.contains(erased_line(dance, was.rate))
+    every section in was.grid.sections {
+      if refits.is_loss(section, outcome.map.grid, pattern) {
+        result.contains(erased_line(section, was.rate))
       }
     }
   }
@@ -73,9 +73,9 @@ pub fn describe(was: BeatMap, request: Request, changes: [Change], outcome: Outc
 }
 
 // The report begins with a line for each tap that was dropped or added, then for each stray, and
-// then for each dance that was erased.
+// then for each section that was erased.
 fn notices(request: Request, changes: [Change], outcome: Outcome, rate: Rate) -> Text {
-  claim every dance in outcome.erased { result.contains(erased_line(dance, rate)) }
+  claim every section in outcome.erased { result.contains(erased_line(section, rate)) }
   claim every change in changes { result.contains(change.report_line(rate)) }
   claim every index in 0..request.tapped.size - 1 {
     if request.allows_strays
@@ -86,7 +86,7 @@ fn notices(request: Request, changes: [Change], outcome: Outcome, rate: Rate) ->
 
   lines = changes.map(change => change.report_line(rate))
     + stray_lines(request, outcome.start, rate)
-    + outcome.erased.map(dance => erased_line(dance, rate))
+    + outcome.erased.map(section => erased_line(section, rate))
   if lines.is_empty() { "" } else { lines.join("") + "\n" }
 }
 
@@ -118,9 +118,9 @@ fn stray_line(tapped: Taps, index: Size, rate: Rate) -> Text {
   "Left a stray at {from}-{times.clock(tapped[index + 1].sample, rate)}.\n"
 }
 
-fn erased_line(dance: Section, rate: Rate) -> Text {
-  from = times.clock(dance.first().sample, rate)
-  "Erased the {dance.pattern} dance ({from}-{times.clock(dance.last().sample, rate)}).\n"
+fn erased_line(section: Section, rate: Rate) -> Text {
+  from = times.clock(section.first().sample, rate)
+  "Erased the {section.pattern} dance ({from}-{times.clock(section.last().sample, rate)}).\n"
 }
 
 fn summary(map: BeatMap, request: Request) -> Text {

@@ -1,5 +1,6 @@
 // A stretch of music in one bar pattern. Anchors pin some of its beats to samples, and the pulse is
-// steady from each anchor to the next.
+// steady from each anchor to the next. The code always calls it a section. To the user, in the
+// report and in README.md, it's a dance.
 part proofs/sections
 
 import bytes { Bytes }

@@ -38,27 +38,27 @@ proof fn own_anchors_retrace(section: Section, from: Int, to: Int) {
   }
 }
 
-proof fn retracing_keeps_beats(section: Section, piece: Section) {
-  require piece.pattern == section.pattern, retraces(section, piece.anchors)
+proof fn retracing_keeps_beats(section: Section, shorter: Section) {
+  require shorter.pattern == section.pattern, retraces(section, shorter.anchors)
   claim {
-    from = piece.first().beat - section.first().beat
-    piece.played() == section.played()[from..from + piece.played().size]
+    from = shorter.first().beat - section.first().beat
+    shorter.played() == section.played()[from..from + shorter.played().size]
   }
 
-  prove every beat in piece.first().beat..=piece.last().beat {
-    piece.position(beat) == section.position(beat)
+  prove every beat in shorter.first().beat..=shorter.last().beat {
+    shorter.position(beat) == section.position(beat)
   } by {
-    if piece.anchors.size > 1 {
-      next = piece.span_of(beat)
-      sections.span_decides(piece, next, beat)
+    if shorter.anchors.size > 1 {
+      next = shorter.span_of(beat)
+      sections.span_decides(shorter, next, beat)
     }
   }
 }
 
-proof fn between_next(parts: [Section], index: Int, low: Int, high: Int) {
-  require 0 <= index < parts.size
-  claim between(played_in(parts[..index + 1]), low, high)
-    == between(played_in(parts[..index]), low, high) + between(parts[index].played(), low, high)
+proof fn between_next(run: [Section], index: Int, low: Int, high: Int) {
+  require 0 <= index < run.size
+  claim between(played_in(run[..index + 1]), low, high)
+    == between(played_in(run[..index]), low, high) + between(run[index].played(), low, high)
 }
 
 // Beats rise, so those on the samples from `low` to `high` are in one run, which may be empty.
@@ -158,18 +158,19 @@ proof fn lies_between(head: [Played], section: Section, tail: [Played]) {
   sections.splits_in_three(head, section.played(), tail, low, high)
 }
 
-// A beat is timed by those before it, so it's as full as it was when its dance goes on for longer.
-proof fn full_beats_stay_full(dance: Section, longer: Section) {
-  require longer.first() == dance.first(), dance.played().is_prefix_of(longer.played())
-  claim every beat in dance.first().beat..=dance.last().beat {
-    longer.has(beat) and longer.position(beat) == dance.position(beat) and every until: Int {
-      bars.is_full(longer, beat, until) == bars.is_full(dance, beat, until)
+// A beat is timed by those before it, so it's as full as it was when its section goes on for
+// longer.
+proof fn full_beats_stay_full(section: Section, longer: Section) {
+  require longer.first() == section.first(), section.played().is_prefix_of(longer.played())
+  claim every beat in section.first().beat..=section.last().beat {
+    longer.has(beat) and longer.position(beat) == section.position(beat) and every until: Int {
+      bars.is_full(longer, beat, until) == bars.is_full(section, beat, until)
     }
   }
 
-  prove longer.played()[0] == dance.played()[0]
-  prove every beat in dance.first().beat..=dance.last().beat {
-    longer.position(beat) == dance.position(beat)
+  prove longer.played()[0] == section.played()[0]
+  prove every beat in section.first().beat..=section.last().beat {
+    longer.position(beat) == section.position(beat)
   }
 }
 
