@@ -1,4 +1,4 @@
-// These tests run the real main on a simulated machine.
+// These tests run the real main on a simulated machine. They're grouped by what they try.
 import server/scenarios {
   CommandResult, check_all_or_nothing, check_concurrent, read_file_bytes, run_command, write_file,
 }
@@ -45,6 +45,8 @@ fn expect_failure(arguments: Str, exit_code: Int, message: Str) {
 fn flaw_message(line: Int) -> Text {
   "taps, line {line}: this tap doesn't fit the pattern. Was one missed or doubled near here? If not, use --allow-strays. If so, correct the taps or use --mend"
 }
+
+// --- Making and reading maps, and editing their cues and loops ---
 
 test "a new map has a four-beat grid" with scenarios {
   with_map(:short, () => {
@@ -133,6 +135,8 @@ test "a cue or a loop that makes no sense is refused" with scenarios {
   })
 }
 
+// --- Fitting, and the taps that it takes ---
+
 test "fit replaces the four-beat grid, moves what's tied and reports broken loops" with scenarios {
   with_map(:short, () => {
     write_taps(karsilama)
@@ -171,6 +175,122 @@ test "fit replaces the four-beat grid, moves what's tied and reports broken loop
   })
 }
 
+test "taps in clock times are fitted from a given first beat, and what's fixed stays"
+    with scenarios {
+  with_map(:late, () => {
+    succeed("cue m speech --at 1.234")
+    succeed("loop m drum --at 100 2100")
+    write_taps("#aksak 0:01.100 1.5 2.11 2500ms 3.1s 3.5")
+    options = "--first-beat 4 --tolerance 0 --resize-loops"
+    expect output_of("fit m taps --pattern 2+3+2+3 {options}") == """
+      2+3+2+3 fits 6 taps. The first is beat 1.3, and the grid has 6 anchors.
+
+      Loop "drum" (0:00.100-0:02.100) no longer spans whole bars. It was 1 bar.
+
+      """
+    expect output_of("beats m") == """
+      1.1\t100\t0:00.100\t2
+      1.2\t500\t0:00.500\t3
+      1.3\t1100\t0:01.100\t2
+      1.4\t1500\t0:01.500\t3
+      2.1\t2110\t0:02.110\t2
+      2.2\t2500\t0:02.500\t3
+      2.3\t3100\t0:03.100\t2
+      2.4\t3500\t0:03.500\t3
+
+      """
+
+    succeed("remove m drum")
+    expect output_of("show m") == """
+      0:04.000 long, 4000 samples at 1000 Hz
+
+      pattern 2+3+2+3
+      anchor  sample      time  pulses/min
+         1.1     100  0:00.100       300.0
+         1.3    1100  0:01.100       300.0
+         1.4    1500  0:01.500       295.1
+         2.1    2110  0:02.110       307.7
+         2.2    2500  0:02.500       300.0
+         2.4    3500  0:03.500
+
+      kind  name    beat   sample  time      length
+      cue   speech  fixed  1234    0:01.234
+
+      """
+  })
+}
+
+test "a dry run reports the same, and saves nothing" with scenarios {
+  with_map(:short, () => {
+    write_taps(karsilama)
+    succeed("cue m entrance --beat 3.1")
+    before = read_file_bytes("m")
+    dry = run_command("fit m - --pattern 2+2+2+3 --dry-run", input: tap_lines(karsilama)).stdout
+    expect read_file_bytes("m") == before
+    expect dry
+      == output_of("fit m taps --pattern 2+2+2+3") + "\nThis was a dry run, so nothing was saved.\n"
+  })
+}
+
+test "bad taps are refused by their line" with scenarios {
+  with_map(:short, () => {
+    write_taps(karsilama)
+    fit_taps = "fit m taps --pattern 2+2+2+3"
+    expect_failure(
+      "{fit_taps} --first-beat 1",
+      1,
+      "taps, line 1: this tap is marked as a first beat, but the taps only fit if it isn't",
+    )
+    write_taps(karsilama.replace("2000", "2000*"))
+    expect_failure(
+      "{fit_taps} --first-beat 6",
+      1,
+      "taps, line 6: this mark isn't a whole number of bars after the one on line 3",
+    )
+    write_taps(karsilama.replace("2800 ", ""))
+    expect_failure(fit_taps, 1, flaw_message(5))
+    write_taps("1s 9s")
+    expect_failure(fit_taps, 1, "taps, line 2: this tap is past the end of the track")
+    write_taps("1 * 2")
+    expect_failure(fit_taps, 1, "taps, line 2: this beat has fewer samples than pulses")
+    write_file("taps", "")
+    expect_failure(fit_taps, 1, "it takes at least two taps")
+    write_file("taps", [0xff])
+    expect_failure(fit_taps, 2, "taps: it isn't UTF-8 text")
+  })
+}
+
+// --- Ties between starting beats ---
+
+test "a tie asks for a marked first beat, which settles it" with scenarios {
+  with_map(:short, () => {
+    write_taps("0 400 1000 1400 2000 2400")
+    expect_failure(
+      "fit m taps --pattern 2+3+2+3",
+      3,
+      "the taps fit more than one starting beat equally well. Mark a first beat, perhaps on line 1 or 3, with a * after its time or with --first-beat LINE",
+    )
+    expect output_of("fit m taps --pattern 2+3+2+3 --first-beat 3")
+      .contains("The first is beat 0.3,")
+
+    write_taps("0 * 400 1000 1400 2000 2400")
+    expect output_of("fit m taps --pattern 2+3+2+3").contains("The first is beat 1.1,")
+  })
+}
+
+test "a tie with no first beat among the taps asks for more of them" with scenarios {
+  with_map(:short, () => {
+    write_taps("0 400 800")
+    expect_failure(
+      "fit m taps --pattern 3+2+2+2+4",
+      3,
+      "the taps fit more than one starting beat equally well. Tap a whole bar or more, and mark a first beat with a * after its time",
+    )
+  })
+}
+
+// --- Medleys ---
+
 test "a medley is fitted one dance at a time" with scenarios {
   with_map(:short, () => {
     write_taps(karsilama)
@@ -186,6 +306,69 @@ test "a medley is fitted one dance at a time" with scenarios {
     write_taps(karsilama)
     _ = output_of("fit m taps --pattern 2+2+2+3 --keep-after")
     expect output_of("beats m") == before
+  })
+}
+
+// Fits three dances to m, each straight after the one before. The last is slow.
+fn fit_medley() {
+  write_taps("200 * 600 1000 1400 2000 2400 2800 3200")
+  expect output_of("fit m taps --pattern 2+2+2+3 --keep-after")
+    == "2+2+2+3 fits 8 taps. The first is beat 1.1, and the grid has 4 anchors.\n"
+  write_taps("3800 * 4205 4475 4745 5150 5420")
+  expect output_of("fit m taps --pattern 3+2+2 --keep-before --keep-after")
+    == "3+2+2 fits 6 taps. The first is beat 3.1, and the grid has 6 anchors.\n"
+  write_taps("5690 * 6890 7690 8490 9290")
+  expect output_of("fit m taps --pattern 3+2+2+2 --keep-before")
+    == "3+2+2+2 fits 5 taps. The first is beat 5.1, and the grid has 7 anchors.\n"
+}
+
+test "a medley's dances meet cleanly, so loops over their ends are whole bars" with scenarios {
+  with_map(:long, () => {
+    fit_medley()
+    expect output_of("show m") == """
+      0:20.000 long, 20000 samples at 1000 Hz
+
+      pattern 2+2+2+3
+      anchor  sample      time  pulses/min
+         1.1     200  0:00.200       300.0
+         2.4    3200  0:03.200
+
+      pattern 3+2+2
+      anchor  sample      time  pulses/min
+         3.1    3800  0:03.800       444.4
+         4.3    5420  0:05.420
+
+      pattern 3+2+2+2
+      anchor  sample      time  pulses/min
+         5.1    5690  0:05.690       150.0
+         6.1    9290  0:09.290       150.0
+         8.4   19290  0:19.290
+
+      """
+    succeed("loop m all --at 200 9290")
+    expect output_of("show m").ends_with("0:00.200-0:09.290  5 bars\n")
+  })
+}
+
+test "a forgotten keep option is reported by the dances that it erases" with scenarios {
+  with_map(:long, () => {
+    fit_medley()
+    write_taps("0 * 400 800 1200 1800 2600 3000 3600 4000 4400 4800 5400")
+    report = """
+      Left a stray at 0:01.800-0:02.600.
+      Left a stray at 0:03.000-0:03.600.
+      Left a stray at 0:03.600-0:04.000.
+      Left a stray at 0:04.800-0:05.400.
+      Erased the 3+2+2 dance (0:03.800-0:05.420).
+      Erased the 3+2+2+2 dance (0:05.690-0:19.290).
+
+      2+2+2+3 fits 12 taps. The first is beat 1.1, and the grid has 9 anchors.
+
+      """
+    expect output_of("fit m taps --pattern 2+2+2+3 --allow-strays --dry-run")
+      == report + "\nThis was a dry run, so nothing was saved.\n"
+    expect output_of("fit m taps --pattern 2+2+2+3 --allow-strays") == report
+    expect not output_of("show m").contains("3+2+2")
   })
 }
 
@@ -264,44 +447,7 @@ test "a loop is reported if the next dance leaves its last beat too long or shor
   })
 }
 
-test "a dry run reports the same, and saves nothing" with scenarios {
-  with_map(:short, () => {
-    write_taps(karsilama)
-    succeed("cue m entrance --beat 3.1")
-    before = read_file_bytes("m")
-    dry = run_command("fit m - --pattern 2+2+2+3 --dry-run", input: tap_lines(karsilama)).stdout
-    expect read_file_bytes("m") == before
-    expect dry
-      == output_of("fit m taps --pattern 2+2+2+3") + "\nThis was a dry run, so nothing was saved.\n"
-  })
-}
-
-test "a tie asks for a marked first beat, which settles it" with scenarios {
-  with_map(:short, () => {
-    write_taps("0 400 1000 1400 2000 2400")
-    expect_failure(
-      "fit m taps --pattern 2+3+2+3",
-      3,
-      "the taps fit more than one starting beat equally well. Mark a first beat, perhaps on line 1 or 3, with a * after its time or with --first-beat LINE",
-    )
-    expect output_of("fit m taps --pattern 2+3+2+3 --first-beat 3")
-      .contains("The first is beat 0.3,")
-
-    write_taps("0 * 400 1000 1400 2000 2400")
-    expect output_of("fit m taps --pattern 2+3+2+3").contains("The first is beat 1.1,")
-  })
-}
-
-test "a tie with no first beat among the taps asks for more of them" with scenarios {
-  with_map(:short, () => {
-    write_taps("0 400 800")
-    expect_failure(
-      "fit m taps --pattern 3+2+2+2+4",
-      3,
-      "the taps fit more than one starting beat equally well. Tap a whole bar or more, and mark a first beat with a * after its time",
-    )
-  })
-}
+// --- Strays, and a few uneven taps ---
 
 test "a held beat is accepted on request" with scenarios {
   with_map(:short, () => {
@@ -348,33 +494,45 @@ test "a pause doesn't slow the grid beyond the taps" with scenarios {
   })
 }
 
-test "bad taps are refused by their line" with scenarios {
-  with_map(:short, () => {
-    write_taps(karsilama)
-    fit_taps = "fit m taps --pattern 2+2+2+3"
-    expect_failure(
-      "{fit_taps} --first-beat 1",
-      1,
-      "taps, line 1: this tap is marked as a first beat, but the taps only fit if it isn't",
-    )
-    write_taps(karsilama.replace("2000", "2000*"))
-    expect_failure(
-      "{fit_taps} --first-beat 6",
-      1,
-      "taps, line 6: this mark isn't a whole number of bars after the one on line 3",
-    )
-    write_taps(karsilama.replace("2800 ", ""))
-    expect_failure(fit_taps, 1, flaw_message(5))
-    write_taps("1s 9s")
-    expect_failure(fit_taps, 1, "taps, line 2: this tap is past the end of the track")
-    write_taps("1 * 2")
-    expect_failure(fit_taps, 1, "taps, line 2: this beat has fewer samples than pulses")
-    write_file("taps", "")
-    expect_failure(fit_taps, 1, "it takes at least two taps")
-    write_file("taps", [0xff])
-    expect_failure(fit_taps, 2, "taps: it isn't UTF-8 text")
+test "each stray that's let through is listed, so a missed tap isn't hidden" with scenarios {
+  with_map(:long, () => {
+    // The tap on 2200 was missed.
+    write_taps("0 * 400 800 1200 1800 2600 3000 3600 4000 4400 4800 5400")
+    expect output_of("fit m taps --pattern 2+2+2+3 --allow-strays") == """
+      Left a stray at 0:01.800-0:02.600.
+      Left a stray at 0:03.000-0:03.600.
+      Left a stray at 0:03.600-0:04.000.
+      Left a stray at 0:04.800-0:05.400.
+
+      2+2+2+3 fits 12 taps. The first is beat 1.1, and the grid has 9 anchors.
+
+      """
   })
 }
+
+test "a missed tap among a few is refused, unless strays are allowed" with scenarios {
+  with_map(:long, () => {
+    // The tap on 2800 was missed.
+    write_taps("1000 1400 1800 2400 3200 3600 4200")
+    expect_failure("fit m taps --pattern 2+2+2+3 {each("", "--first-beat 4")}", 1, flaw_message(5))
+    expect output_of("fit m taps --pattern 2+2+2+3 --allow-strays --first-beat 1")
+      .starts_with("2+2+2+3 fits 7 taps. The first is beat 1.1,")
+  })
+}
+
+test "in 3+1+2+2, a missed tap next to an end is refused, and --mend adds it" with scenarios {
+  with_map(:long, () => {
+    write_taps(
+      "1000 * 1600 1800 2200 2600 3200 3400 3800 4200 4800 5000 5400 5800 6400 6600 7000 7400 8200"
+    )
+    expect_failure("fit m taps --pattern 3+1+2+2", 1, flaw_message(18))
+    expect output_of("fit m taps --pattern 3+1+2+2 --mend")
+      .starts_with("Added 0:08.000 after line 17.\n\n3+1+2+2 fits 19 taps.")
+    expect output_of("beats m").contains("6.1\t9000\t")
+  })
+}
+
+// --- Mending taps ---
 
 test "a doubled tap and a missed one are mended, and reported by their lines" with scenarios {
   with_map(:brisk, () => {
@@ -528,6 +686,8 @@ test "added taps may settle a near tie, and a mark overrules them" with scenario
   })
 }
 
+// --- Resizing loops ---
+
 fn add_three_loops() {
   succeed("loop m circle --beats 2.1 6.1")
   succeed("loop m halay --beats 7.1 9.1")
@@ -647,151 +807,7 @@ test "loops are resized after mended taps, a pause and kept beats too" with scen
   })
 }
 
-// Fits three dances to m, each straight after the one before. The last is slow.
-fn fit_medley() {
-  write_taps("200 * 600 1000 1400 2000 2400 2800 3200")
-  expect output_of("fit m taps --pattern 2+2+2+3 --keep-after")
-    == "2+2+2+3 fits 8 taps. The first is beat 1.1, and the grid has 4 anchors.\n"
-  write_taps("3800 * 4205 4475 4745 5150 5420")
-  expect output_of("fit m taps --pattern 3+2+2 --keep-before --keep-after")
-    == "3+2+2 fits 6 taps. The first is beat 3.1, and the grid has 6 anchors.\n"
-  write_taps("5690 * 6890 7690 8490 9290")
-  expect output_of("fit m taps --pattern 3+2+2+2 --keep-before")
-    == "3+2+2+2 fits 5 taps. The first is beat 5.1, and the grid has 7 anchors.\n"
-}
-
-test "a medley's dances meet cleanly, so loops over their ends are whole bars" with scenarios {
-  with_map(:long, () => {
-    fit_medley()
-    expect output_of("show m") == """
-      0:20.000 long, 20000 samples at 1000 Hz
-
-      pattern 2+2+2+3
-      anchor  sample      time  pulses/min
-         1.1     200  0:00.200       300.0
-         2.4    3200  0:03.200
-
-      pattern 3+2+2
-      anchor  sample      time  pulses/min
-         3.1    3800  0:03.800       444.4
-         4.3    5420  0:05.420
-
-      pattern 3+2+2+2
-      anchor  sample      time  pulses/min
-         5.1    5690  0:05.690       150.0
-         6.1    9290  0:09.290       150.0
-         8.4   19290  0:19.290
-
-      """
-    succeed("loop m all --at 200 9290")
-    expect output_of("show m").ends_with("0:00.200-0:09.290  5 bars\n")
-  })
-}
-
-test "a missed tap among a few is refused, unless strays are allowed" with scenarios {
-  with_map(:long, () => {
-    // The tap on 2800 was missed.
-    write_taps("1000 1400 1800 2400 3200 3600 4200")
-    expect_failure("fit m taps --pattern 2+2+2+3 {each("", "--first-beat 4")}", 1, flaw_message(5))
-    expect output_of("fit m taps --pattern 2+2+2+3 --allow-strays --first-beat 1")
-      .starts_with("2+2+2+3 fits 7 taps. The first is beat 1.1,")
-  })
-}
-
-test "each stray that's let through is listed, so a missed tap isn't hidden" with scenarios {
-  with_map(:long, () => {
-    // The tap on 2200 was missed.
-    write_taps("0 * 400 800 1200 1800 2600 3000 3600 4000 4400 4800 5400")
-    expect output_of("fit m taps --pattern 2+2+2+3 --allow-strays") == """
-      Left a stray at 0:01.800-0:02.600.
-      Left a stray at 0:03.000-0:03.600.
-      Left a stray at 0:03.600-0:04.000.
-      Left a stray at 0:04.800-0:05.400.
-
-      2+2+2+3 fits 12 taps. The first is beat 1.1, and the grid has 9 anchors.
-
-      """
-  })
-}
-
-test "in 3+1+2+2, a missed tap next to an end is refused, and --mend adds it" with scenarios {
-  with_map(:long, () => {
-    write_taps(
-      "1000 * 1600 1800 2200 2600 3200 3400 3800 4200 4800 5000 5400 5800 6400 6600 7000 7400 8200"
-    )
-    expect_failure("fit m taps --pattern 3+1+2+2", 1, flaw_message(18))
-    expect output_of("fit m taps --pattern 3+1+2+2 --mend")
-      .starts_with("Added 0:08.000 after line 17.\n\n3+1+2+2 fits 19 taps.")
-    expect output_of("beats m").contains("6.1\t9000\t")
-  })
-}
-
-test "a forgotten keep option is reported by the dances that it erases" with scenarios {
-  with_map(:long, () => {
-    fit_medley()
-    write_taps("0 * 400 800 1200 1800 2600 3000 3600 4000 4400 4800 5400")
-    report = """
-      Left a stray at 0:01.800-0:02.600.
-      Left a stray at 0:03.000-0:03.600.
-      Left a stray at 0:03.600-0:04.000.
-      Left a stray at 0:04.800-0:05.400.
-      Erased the 3+2+2 dance (0:03.800-0:05.420).
-      Erased the 3+2+2+2 dance (0:05.690-0:19.290).
-
-      2+2+2+3 fits 12 taps. The first is beat 1.1, and the grid has 9 anchors.
-
-      """
-    expect output_of("fit m taps --pattern 2+2+2+3 --allow-strays --dry-run")
-      == report + "\nThis was a dry run, so nothing was saved.\n"
-    expect output_of("fit m taps --pattern 2+2+2+3 --allow-strays") == report
-    expect not output_of("show m").contains("3+2+2")
-  })
-}
-
-test "taps in clock times are fitted from a given first beat, and what's fixed stays"
-    with scenarios {
-  with_map(:late, () => {
-    succeed("cue m speech --at 1.234")
-    succeed("loop m drum --at 100 2100")
-    write_taps("#aksak 0:01.100 1.5 2.11 2500ms 3.1s 3.5")
-    options = "--first-beat 4 --tolerance 0 --resize-loops"
-    expect output_of("fit m taps --pattern 2+3+2+3 {options}") == """
-      2+3+2+3 fits 6 taps. The first is beat 1.3, and the grid has 6 anchors.
-
-      Loop "drum" (0:00.100-0:02.100) no longer spans whole bars. It was 1 bar.
-
-      """
-    expect output_of("beats m") == """
-      1.1\t100\t0:00.100\t2
-      1.2\t500\t0:00.500\t3
-      1.3\t1100\t0:01.100\t2
-      1.4\t1500\t0:01.500\t3
-      2.1\t2110\t0:02.110\t2
-      2.2\t2500\t0:02.500\t3
-      2.3\t3100\t0:03.100\t2
-      2.4\t3500\t0:03.500\t3
-
-      """
-
-    succeed("remove m drum")
-    expect output_of("show m") == """
-      0:04.000 long, 4000 samples at 1000 Hz
-
-      pattern 2+3+2+3
-      anchor  sample      time  pulses/min
-         1.1     100  0:00.100       300.0
-         1.3    1100  0:01.100       300.0
-         1.4    1500  0:01.500       295.1
-         2.1    2110  0:02.110       307.7
-         2.2    2500  0:02.500       300.0
-         2.4    3500  0:03.500
-
-      kind  name    beat   sample  time      length
-      cue   speech  fixed  1234    0:01.234
-
-      """
-  })
-}
+// --- Saving, with other runs and with failures ---
 
 table Edit | arguments: Str {
   add_cue  | "cue m b --beat 2.1"
