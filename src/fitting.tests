@@ -1,16 +1,7 @@
-import ./fixtures { Band, pattern, taps_at }
+import ./fixtures { Band, beat_samples, pattern, samples_apart, taps_at }
 
 fn fit_karsilama(samples: [Int], tolerance: Sample) -> Fit {
   fit(pattern("2+2+2+3"), taps_at(samples), tolerance)
-}
-
-fn Fit.beats(self) -> List<Int> {
-  var samples = List<Int>()
-  for beat in @section.first().beat..=@section.last().beat {
-    samples.push(@section.sample_of(beat))
-  }
-
-  samples
 }
 
 test "a steady band needs only two anchors" {
@@ -18,7 +9,7 @@ test "a steady band needs only two anchors" {
   fitted = fit_karsilama(samples, 0)
   expect fitted.section.anchors
     == [Anchor { beat: 2, sample: samples[0] }, Anchor { beat: 41, sample: samples[39] }]
-  expect fitted.beats() == samples
+  expect beat_samples([fitted.section]) == samples
 }
 
 test "an anchor goes where the tempo changes" {
@@ -40,16 +31,21 @@ test "each tap gets a beat within the tolerance, and each anchor is a tap" (
 ) {
   samples = Band { pulses: "2+2+2+3", start: step, quickening, jitter, seed }.tapped()
   fitted = fit_karsilama(samples, tolerance)
-  beats = fitted.beats()
+  beats = beat_samples([fitted.section])
   expect beats.size == samples.size and fitted.section.first().beat == step % 4
   for index, sample in samples { expect (beats[index] - sample).abs() <= tolerance }
   expect fitted.section.anchors.all(anchor => samples.has(anchor.sample))
 }
 
+// The samples of its beats, once it's carried on both ways through a track that ends at `end`.
+fn extended_samples(fitted: Fit, end: Sample) -> List<Int> {
+  beat_samples([fitted.extended_backward().extended_forward(end).section])
+}
+
 test "beyond the taps, each end keeps its own tempo and the tapped beats stay put" {
   samples = Band { pulses: "2+2+2+3", quickening: 100 }.tapped()
   fitted = fit_karsilama(samples, 0)
-  beats = fitted.extended_backward().extended_forward(samples[39] + 25_000).beats()
+  beats = extended_samples(fitted, samples[39] + 25_000)
 
   // There's room for 13 pulses before the taps, which hold 5 beats, and for 5 pulses after them.
   expect beats[5..45] == samples and beats.size == 47
@@ -60,18 +56,16 @@ test "beyond the taps, each end keeps its own tempo and the tapped beats stay pu
 test "the tempo beyond the taps is the average of just the 16 beats at that end" {
   // The sixteenth beat from each end is long, and those further in are short.
   gaps = List.filled(15, 100) + [116, 90, 90, 132] + List.filled(15, 100)
-  samples = List.filled_by(gaps.size + 1, at => 1010 + gaps[..at].sum())
+  samples = samples_apart(gaps, 1010)
   end = samples[gaps.size]
-  beats =
-    fit(pattern("1"), taps_at(samples), 0).extended_backward().extended_forward(end + 1020).beats()
+  beats = extended_samples(fit(pattern("1"), taps_at(samples), 0), end + 1020)
   expect beats
     == List.filled_by(10, at => 101 * at) + samples + List.filled_by(10, at => end + 102 * (at + 1))
 }
 
 // The tempos before and after taps that are these gaps apart, with one pulse to a beat.
 fn edge_tempos(gaps: [Int]) -> (Tempo, Tempo) {
-  samples = List.filled_by(gaps.size + 1, at => gaps[..at].sum())
-  fitted = fit(pattern("1"), taps_at(samples), 0, allows_strays: true)
+  fitted = fit(pattern("1"), taps_at(samples_apart(gaps)), 0, allows_strays: true)
   (fitted.opening, fitted.closing)
 }
 
@@ -117,10 +111,8 @@ test "beyond the taps, a steady band keeps its tempo wherever and however long i
       })
 
       end = samples[count]
-      beats = fit(pattern("2+2+2+3"), taps_at(samples, [1]), 0, allows_strays: true)
-        .extended_backward()
-        .extended_forward(end + 900)
-        .beats()
+      fitted = fit(pattern("2+2+2+3"), taps_at(samples, [1]), 0, allows_strays: true)
+      beats = extended_samples(fitted, end + 900)
       expect beats.first_items(5) == [0, 200, 400, 600, 900]
       expect beats.size == count + 9 and beats.last() == end + 900
     }

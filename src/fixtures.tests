@@ -1,6 +1,6 @@
 // Grids and taps that several modules' tests share.
 import random
-import ./grids { Grid }
+import ./grids { Beat, Grid }
 import ./patterns { BeatNumber, Pattern }
 import ./sections { Anchor, Sample, Section }
 import ./taps { Tap, Taps }
@@ -12,7 +12,31 @@ pub fn section(pulses: Str, anchors: [(BeatNumber, Sample)]) -> Section {
     else panic("not a section")
 }
 
-pub fn grid(take parts: List<Section>) -> Grid { Grid.of(parts) else panic("not a grid") }
+pub fn grid(take in_order: List<Section>) -> Grid { Grid.of(in_order) else panic("not a grid") }
+
+// A beat of a grid's first section.
+pub fn on(number: u8) -> Beat { Beat { section: 0, number } }
+
+pub data ListedBeat { sample: Int, pattern: Pattern, step: Int }
+
+// Each beat of these sections, where the program says that it is.
+pub fn beats_of(run: [Section]) -> List<ListedBeat> {
+  var beats = List<ListedBeat>()
+  for current in run {
+    bar = current.pattern
+    for beat in current.first().beat..=current.last().beat {
+      beats.push(ListedBeat {
+        sample: current.sample_of(beat),
+        pattern: bar,
+        step: bar.step_of(beat),
+      })
+    }
+  }
+
+  beats
+}
+
+pub fn beat_samples(run: [Section]) -> List<Int> { beats_of(run).map(beat => beat.sample) }
 
 // A pickup and two bars of 2+2+2+3, and then two bars of 3+2+2 and one more beat.
 // The beats are on 0 | 300 500 700 900 | 1200 1400 1600 1800 || 2100 2250 2350 | 2450 2600 2700 |
@@ -26,6 +50,15 @@ pub fn taps_at(samples: [Int], marked_lines: [Int] = []) -> Taps {
   List.filled_by(samples.size, index => {
     Tap { line: index + 1, sample: samples[index], is_marked: marked_lines.has(index + 1) }
   })
+}
+
+// The samples that are these gaps apart, and the other way round.
+pub fn samples_apart(gaps: [Int], first: Int = 0) -> List<Int> {
+  List.filled_by(gaps.size + 1, at => first + gaps[..at].sum())
+}
+
+pub fn gaps_between(tapped: Taps) -> List<Int> {
+  List.filled_by(tapped.size - 1, at => tapped[at + 1].sample - tapped[at].sample)
 }
 
 // A band that plays `count` beats from the step `start`. Its pulse is 8,000 samples at first, and

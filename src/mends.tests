@@ -1,5 +1,5 @@
 import random
-import ./fixtures { Band, pattern, plain_usual_bar, plainly_strays, taps_at }
+import ./fixtures { Band, gaps_between, pattern, plain_usual_bar, plainly_strays, taps_at }
 
 fn mend_of(pulses: Str, samples: [Int], marked_lines: [Int] = []) -> Mended {
   mend(pattern(pulses), taps_at(samples, marked_lines))
@@ -229,7 +229,7 @@ table Dance | pulses: Str {
 
 fn expect_as_model(bar: Pattern, tapped: Taps) {
   lengths = bar.pulses.map(length => Int(length))
-  gaps = List.filled_by(tapped.size - 1, at => tapped[at + 1].sample - tapped[at].sample)
+  gaps = gaps_between(tapped)
   allowed = tapped.size / (3 * lengths.size)
   strays = List.filled_by(lengths.size, start => plainly_strays(lengths, gaps, start))
   if allowed == 0 or strays.has(false) {

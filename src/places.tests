@@ -1,4 +1,4 @@
-import ./fixtures { grid, medley, section }
+import ./fixtures { grid, medley, on, section }
 
 test "a fixed loop spans whole bars only if both ends are exactly on beats" {
   expect Place.fixed_loop(300, 1200).whole_bars(medley()) == 1
@@ -18,8 +18,6 @@ fn carry(place: Place) -> List<Sample> {
   even = grid([section("1+1+1+1", [(0, 0), (30, 3000)])])
   place.carried(even, medley(), 3000).samples(medley())
 }
-
-fn on(number: u8) -> Beat { Beat { section: 0, number } }
 
 test "what's tied goes to the nearest beat, and what's fixed stays" {
   expect carry(:tied_cue(on(11))) == [1200]

@@ -1,11 +1,8 @@
 import random
-import ./fixtures { grid, pattern, plain_strays, section, taps_at }
-import ./grids { Beat }
+import ./fixtures { gaps_between, grid, on, pattern, plain_strays, samples_apart, section, taps_at }
 import ./patterns
 import ./reports
 import ./times
-
-fn on(number: u8) -> Beat { Beat { section: 0, number } }
 
 // Six seconds with a beat every 250 ms, where the band really plays a bar of 2+2+2+3 in 900 ms.
 fn wrong_map() -> BeatMap {
@@ -279,8 +276,7 @@ data Attempt {
 }
 
 fn Attempt.request(self) -> Request {
-  var samples: List<Int> = [@first]
-  for gap in @gaps { samples.push(samples[samples.size - 1] + gap) }
+  samples = samples_apart(@gaps.map(gap => Int(gap)), @first)
   Request {
     pattern: Pattern { pulses: @lengths.map(length => patterns.Pulses(length)) },
     tapped: taps_at(samples, [1]),
@@ -386,7 +382,7 @@ fn plain_tempo(edge: [PlainGap]) -> (Int, Int) {
 fn expect_tempos(now: [PlainBeat], asked: Request, first_step: Int) {
   taps = asked.tapped.map(tap => Int(tap.sample))
   lengths = asked.pattern.pulses.map(length => Int(length))
-  times = List.filled_by(taps.size - 1, at => taps[at + 1] - taps[at])
+  times = gaps_between(asked.tapped)
   strays = plain_strays(lengths, times, first_step)
   gaps = List.filled_by(times.size, at => PlainGap {
     samples: times[at],
@@ -417,7 +413,7 @@ fn expect_tempos(now: [PlainBeat], asked: Request, first_step: Int) {
 // The report lists the model's strays in order, and no others.
 fn expect_strays(outcome: Reported, asked: Request, first_step: Int) {
   taps = asked.tapped.map(tap => tap.sample)
-  gaps = List.filled_by(taps.size - 1, at => taps[at + 1] - taps[at])
+  gaps = gaps_between(asked.tapped)
   var lines = List<Text>()
   for at, is_stray in plain_strays(
     asked.pattern.pulses.map(length => Int(length)),

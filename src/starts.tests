@@ -1,4 +1,4 @@
-import ./fixtures { Band, Lengths, pattern, plain_pulses, plain_stray, taps_at }
+import ./fixtures { Band, Lengths, pattern, plain_pulses, plain_stray, samples_apart, taps_at }
 import ./taps { Tap }
 
 fn start_of(pulses: Str, samples: [Int], marked_lines: [Int] = []) -> Size {
@@ -144,19 +144,19 @@ test "a beat that's exactly a third longer, or a quarter shorter, isn't a stray"
 
 test "a beat may be too long by exactly half the shortest, and too short by more" {
   gaps: List<Int> = [600, 200, 400, 400, 600, 200, 400, 400]
-  expect start_of("3+1+2+2", samples_of(gaps + [each(450, 700)])) == 0
-  expect start_of("3+1+2+2", samples_of(gaps + [701])) fails :flawed_tap(10)
+  expect start_of("3+1+2+2", samples_apart(gaps + [each(450, 700)])) == 0
+  expect start_of("3+1+2+2", samples_apart(gaps + [701])) fails :flawed_tap(10)
 }
 
 test "eight taps may have pulses exactly a third apart, and nine may have more" {
   gaps: List<Int> = [300, 350, 350, 350, 350, 350]
-  expect start_of("1", samples_of(gaps + [400])) == 0
-  expect start_of("1", samples_of(gaps + [401])) fails :flawed_tap(8)
-  expect start_of("1", samples_of([401] + gaps)) fails :flawed_tap(3)
-  expect start_of("1", samples_of(gaps + [350, 401])) == 0
+  expect start_of("1", samples_apart(gaps + [400])) == 0
+  expect start_of("1", samples_apart(gaps + [401])) fails :flawed_tap(8)
+  expect start_of("1", samples_apart([401] + gaps)) fails :flawed_tap(3)
+  expect start_of("1", samples_apart(gaps + [350, 401])) == 0
 
   // Allowing strays lets them through too.
-  uneven = taps_at(samples_of(gaps + [401]))
+  uneven = taps_at(samples_apart(gaps + [401]))
   expect choose(pattern("1"), uneven, allows_strays: true) == 0
 }
 
@@ -178,7 +178,7 @@ fn plain_score(lengths: [Int], gaps: [Int], start: Int, allows_strays: Bool = fa
 
 test "every start's score is the model's" (lengths: Lengths, gaps: List<u16>, allows_strays: Bool) {
   plain_gaps = [1] + gaps.map(gap => Int(gap) + 1)
-  samples = List.filled_by(plain_gaps.size + 1, at => plain_gaps[..at].sum())
+  samples = samples_apart(plain_gaps)
   bar = pattern(lengths.map(length => "{length}").join("+"))
   for start in 0..lengths.size {
     expect roughness(bar, taps_at(samples), start, allows_strays)
@@ -207,8 +207,6 @@ fn held_gaps(lengths: [Int], start: Int, count: Int, held: Int, percent: Percent
   })
 }
 
-fn samples_of(gaps: [Int]) -> List<Int> { List.filled_by(gaps.size + 1, at => gaps[..at].sum()) }
-
 test "a held beat never gives the wrong start, unless that start needs no stray at all" (
   dance: Dance,
   step: u8,
@@ -221,7 +219,7 @@ test "a held beat never gives the wrong start, unless that start needs no stray 
       gaps = held_gaps(lengths, start, count, held, percent)
       chosen = choose(
         pattern(dance.pulses),
-        taps_at(samples_of(gaps)),
+        taps_at(samples_apart(gaps)),
         allows_strays: true,
       ) catch :tie(_) {
         // However long the pause, four bars are enough to tell.

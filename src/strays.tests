@@ -1,5 +1,7 @@
 import random
-import ./fixtures { Band, Lengths, pattern, plain_stray, plain_strays, plainly_strays, taps_at }
+import ./fixtures {
+  Band, Lengths, pattern, plain_stray, plain_strays, plainly_strays, samples_apart, taps_at,
+}
 
 test "a few uneven taps have a flaw, though none of their beats is a stray" {
   uneven = taps_at([0, 300, 650, 1000, 1350, 1700, 2050, 2451])
@@ -16,16 +18,16 @@ test "a stray is blamed, even if another start holds out longer before it's unev
 
 test "the strays are the model's" (lengths: Lengths, seed: u64) {
   bar = pattern(lengths.map(length => "{length}").join("+"))
-  var rng = random.new(seed), samples: List<Int> = [0], gaps = List<Int>()
+  var rng = random.new(seed), gaps = List<Int>()
   for at in 0..16 {
     gaps.push(lengths[at % lengths.size] * [8, 9, 9, 10, 11, 12, 12, 13][rng.below(8)])
-    samples.push(gaps.sum())
+    tapped = taps_at(samples_apart(gaps))
     for start in 0..lengths.size {
-      expect first_stray(bar, taps_at(samples), start)
+      expect first_stray(bar, tapped, start)
         == plain_stray(lengths.map(length => Int(length)), gaps, start)
-      expect List.filled_by(gaps.size, index => is_stray(bar, taps_at(samples), start, index))
+      expect List.filled_by(gaps.size, index => is_stray(bar, tapped, start, index))
         == plain_strays(lengths.map(length => Int(length)), gaps, start)
-      expect has_flaw(bar, taps_at(samples), start)
+      expect has_flaw(bar, tapped, start)
         == plainly_strays(lengths.map(length => Int(length)), gaps, start)
     }
   }
