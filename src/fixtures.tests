@@ -7,6 +7,17 @@ import ./taps { Tap, Taps }
 
 pub fn pattern(text: Str) -> Pattern { Pattern.read(text) else panic("not a pattern") }
 
+// Real dances. The last has beats that are nearly alike.
+pub table Dance | pulses: Str {
+  karsilama     | "2+2+2+3"
+  roman         | "3+2+2+2"
+  laz           | "2+2+3"
+  turk_aksagi   | "2+3"
+  curcuna       | "3+2+2+3"
+  kopanitsa     | "2+2+3+2+2"
+  subtle        | "3+3+4"
+}
+
 pub fn section(pulses: Str, anchors: [(BeatNumber, Sample)]) -> Section {
   Section.of(pattern(pulses), anchors.map(((beat, sample)) => Anchor { beat, sample }))
     else panic("not a section")
@@ -93,7 +104,7 @@ pub fn plain_pulses(lengths: [Int], gaps: [Int], start: Int) -> List<Int> {
 }
 
 // Whether each of those beats is a stray.
-pub fn plain_strays(lengths: [Int], gaps: [Int], start: Int) -> List<Bool> {
+pub fn plain_stray_flags(lengths: [Int], gaps: [Int], start: Int) -> List<Bool> {
   pulses = plain_pulses(lengths, gaps, start)
   List.filled_by(pulses.size, at => {
     around = if at < 3 { pulses.first_items(7) } else { pulses.first_items(at + 4).last_items(7) }
@@ -106,14 +117,14 @@ pub fn plain_strays(lengths: [Int], gaps: [Int], start: Int) -> List<Bool> {
 }
 
 // The first tap that ends a stray.
-pub fn plain_stray(lengths: [Int], gaps: [Int], start: Int) -> Int? {
-  1 + try plain_strays(lengths, gaps, start).find(true)
+pub fn plain_first_stray(lengths: [Int], gaps: [Int], start: Int) -> Int? {
+  1 + try plain_stray_flags(lengths, gaps, start).find(true)
 }
 
-// Whether that start counts as having a stray.
-pub fn plainly_strays(lengths: [Int], gaps: [Int], start: Int) -> Bool {
+// Whether the taps have a flaw from that start: a stray, or a few uneven beats.
+pub fn plain_has_flaw(lengths: [Int], gaps: [Int], start: Int) -> Bool {
   pulses = plain_pulses(lengths, gaps, start).sorted()
-  plain_strays(lengths, gaps, start).has(true)
+  plain_stray_flags(lengths, gaps, start).has(true)
     or (gaps.size + 1 <= 8 and 3 * pulses[pulses.size - 1] > 4 * pulses[0])
 }
 

@@ -1,5 +1,5 @@
 import random
-import ./fixtures { Band, gaps_between, pattern, plain_usual_bar, plainly_strays, taps_at }
+import ./fixtures { Band, gaps_between, pattern, plain_has_flaw, plain_usual_bar, taps_at }
 
 fn mend_of(pulses: Str, samples: [Int], marked_lines: [Int] = []) -> Mended {
   mend(pattern(pulses), taps_at(samples, marked_lines))
@@ -218,21 +218,12 @@ fn slipped_taps(lengths: [Int], edit rng: random.Rng) -> Taps {
   taps_at(samples, List.filled_by(rng.below(3), _ => 1 + rng.below(samples.size)))
 }
 
-table Dance | pulses: Str {
-  one_beat  | "2"
-  even      | "1+1"
-  short     | "2+3"
-  laz       | "2+2+3"
-  karsilama | "2+2+2+3"
-  doubled   | "1+2+1+2"
-}
-
 fn expect_as_model(bar: Pattern, tapped: Taps) {
   lengths = bar.pulses.map(length => Int(length))
   gaps = gaps_between(tapped)
   allowed = tapped.size / (3 * lengths.size)
-  strays = List.filled_by(lengths.size, start => plainly_strays(lengths, gaps, start))
-  if allowed == 0 or strays.has(false) {
+  flaws = List.filled_by(lengths.size, start => plain_has_flaw(lengths, gaps, start))
+  if allowed == 0 or flaws.has(false) {
     expect mend(bar, tapped) == Mended { tapped }
     return
   }
@@ -276,8 +267,8 @@ fn plain_changes(tapped: Taps, mended: [Tap]) -> List<Change> {
 
 test "the mends and the refusals are the model's" (seed: u64) {
   var rng = random.new(seed)
-  for dance in Dance.all {
-    bar = pattern(dance.pulses)
+  for pulses in ["2", "1+1", "2+3", "2+2+3", "2+2+2+3", "1+2+1+2"] {
+    bar = pattern(pulses)
     expect_as_model(bar, slipped_taps(bar.pulses.map(length => Int(length)), edit rng))
   }
 }

@@ -1,5 +1,7 @@
 import random
-import ./fixtures { gaps_between, grid, on, pattern, plain_strays, samples_apart, section, taps_at }
+import ./fixtures {
+  Dance, gaps_between, grid, on, pattern, plain_stray_flags, samples_apart, section, taps_at,
+}
 import ./patterns
 import ./reports
 import ./times
@@ -158,7 +160,7 @@ type Tempo = Int where 60 <= it <= 400  // the samples in a pulse
 type BarCount = Int where 2 <= it <= 3
 
 // One dance of a medley. Those with a lower `turn` are fitted first.
-data Number { dance: Dance, step: u8, bars: BarCount, pulse: Tempo, turn: u8 }
+data Number { dance: CommonDance, step: u8, bars: BarCount, pulse: Tempo, turn: u8 }
 
 test "a medley that's fitted a dance at a time, in any order, has just its taps" (
   numbers: [Number; 4],
@@ -383,7 +385,7 @@ fn expect_tempos(now: [PlainBeat], asked: Request, first_step: Int) {
   taps = asked.tapped.map(tap => Int(tap.sample))
   lengths = asked.pattern.pulses.map(length => Int(length))
   times = gaps_between(asked.tapped)
-  strays = plain_strays(lengths, times, first_step)
+  strays = plain_stray_flags(lengths, times, first_step)
   gaps = List.filled_by(times.size, at => PlainGap {
     samples: times[at],
     pulses: lengths[(first_step + at) % lengths.size],
@@ -415,7 +417,7 @@ fn expect_strays(outcome: Reported, asked: Request, first_step: Int) {
   taps = asked.tapped.map(tap => tap.sample)
   gaps = gaps_between(asked.tapped)
   var lines = List<Text>()
-  for at, is_stray in plain_strays(
+  for at, is_stray in plain_stray_flags(
     asked.pattern.pulses.map(length => Int(length)),
     gaps,
     first_step,
@@ -576,20 +578,14 @@ test "so does a long run of taps, with pauses and rushed beats anywhere in it" (
   expect_agreement([asked], [lengths.size - 1])
 }
 
-table Dance   | pulses: Str {
-  karsilama   | "2+2+2+3"
-  laz         | "2+2+3"
-  turk_aksagi | "2+3"
-  curcuna     | "3+2+2+3"
-}
-
+type CommonDance = Dance where it is :karsilama | :laz | :turk_aksagi | :curcuna
 type Pulse = Int where 40 <= it <= 80
 type Wobble = Int where 0 <= it <= 2
 type Wobbles = List<Wobble> where 8 <= it.size <= 14
 
 // Taps that really follow a dance, so that they need no mark and have no stray.
 data Take {
-  dance: Dance,
+  dance: CommonDance,
   step: u8,
   first: FirstTap,
   pulse: Pulse,

@@ -1,18 +1,10 @@
-import ./fixtures { Band, Lengths, pattern, plain_pulses, plain_stray, samples_apart, taps_at }
+import ./fixtures {
+  Band, Dance, Lengths, pattern, plain_first_stray, plain_pulses, samples_apart, taps_at,
+}
 import ./taps { Tap }
 
 fn start_of(pulses: Str, samples: [Int], marked_lines: [Int] = []) -> Size {
   choose(pattern(pulses), taps_at(samples, marked_lines))
-}
-
-table Dance   | pulses: Str {
-  karsilama   | "2+2+2+3"
-  roman       | "3+2+2+2"
-  laz         | "2+2+3"
-  turk_aksagi | "2+3"
-  curcuna     | "3+2+2+3"
-  kopanitsa   | "2+2+3+2+2"
-  subtle      | "3+3+4"
 }
 
 test "the start is found through a quickening tempo and an unsteady hand" (
@@ -227,7 +219,7 @@ test "a held beat never gives the wrong start, unless that start needs no stray 
         continue
       }
 
-      expect chosen == start or plain_stray(lengths, gaps, chosen) is none
+      expect chosen == start or plain_first_stray(lengths, gaps, chosen) is none
     }
   }
 }

@@ -1,6 +1,7 @@
 import random
 import ./fixtures {
-  Band, Lengths, pattern, plain_stray, plain_strays, plainly_strays, samples_apart, taps_at,
+  Band, Lengths, pattern, plain_first_stray, plain_has_flaw, plain_stray_flags, samples_apart,
+  taps_at,
 }
 
 test "a few uneven taps have a flaw, though none of their beats is a stray" {
@@ -24,11 +25,11 @@ test "the strays are the model's" (lengths: Lengths, seed: u64) {
     tapped = taps_at(samples_apart(gaps))
     for start in 0..lengths.size {
       expect first_stray(bar, tapped, start)
-        == plain_stray(lengths.map(length => Int(length)), gaps, start)
+        == plain_first_stray(lengths.map(length => Int(length)), gaps, start)
       expect List.filled_by(gaps.size, index => is_stray(bar, tapped, start, index))
-        == plain_strays(lengths.map(length => Int(length)), gaps, start)
+        == plain_stray_flags(lengths.map(length => Int(length)), gaps, start)
       expect has_flaw(bar, tapped, start)
-        == plainly_strays(lengths.map(length => Int(length)), gaps, start)
+        == plain_has_flaw(lengths.map(length => Int(length)), gaps, start)
     }
   }
 }
