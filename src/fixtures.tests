@@ -72,6 +72,11 @@ pub fn gaps_between(tapped: Taps) -> List<Int> {
   List.filled_by(tapped.size - 1, at => tapped[at + 1].sample - tapped[at].sample)
 }
 
+// The lines of a report that have these words, which are given in lower case.
+pub fn lines_about(report: Str, words: Str) -> List<Text> {
+  report.lines().filter(line => line.lower_ascii().contains(words)).map(line => "{line}")
+}
+
 // A band that plays `count` beats from the step `start`. Its pulse is 8,000 samples at first, and
 // is `quickening` shorter in each beat. The hand that taps along is off by up to `jitter`.
 pub data Band {
