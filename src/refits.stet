@@ -101,7 +101,7 @@ pub spec fn Outcome.is_complete(self, was: BeatMap, request: Request) -> Bool {
 }
 
 // Whether the names are those of the loops that are broken `now`, or were resized from `carried`.
-pub spec fn lists_loops(names: [Name], carried: BeatMap, now: BeatMap) -> Bool {
+spec fn lists_loops(names: [Name], carried: BeatMap, now: BeatMap) -> Bool {
   (every name in names {
     now.places.get(name) is some(place)
       and (place.is_broken(now.grid) or carried.places.get(name) != place)
