@@ -187,11 +187,6 @@ fn new_grid(map: BeatMap, fitted: Fit, keeps_before: Bool, keeps_after: Bool) ->
   spec added = opened.section.played().size - core.played().size
   proof taps_are_spliced(grid, closed.section, core, added)
   proof sections.played_rise(core)
-  proof sections.played_rise(closed.section)
-  prove closed.section.pattern == core.pattern by {
-    prove closed.section.played()[added] == core.played()[0]
-  }
-
   proof nothing_old_is_left(grid, closed.section, core.first().sample, core.last().sample)
   grid
 }
