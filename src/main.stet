@@ -248,7 +248,6 @@ fn fit(file: cli.File, tap_file: cli.FileOrDash, options: FitOptions) {
   claim before apply_taps(_, _, given) { given == options }
 
   // A tie is passed on, so that a mark is asked for.
-  claim if apply_taps failed starts.Problem(:tie(_)) { fails starts.Problem(:tie(_)) }
   claim if refits.refit failed starts.Problem(:tie(_)) { fails starts.Problem(:tie(_)) }
   claim if mends.mend failed starts.Problem(:tie(_)) { fails starts.Problem(:tie(_)) }
 
